@@ -1,0 +1,53 @@
+import ./floor_plan { Wall }
+
+fn contains(area: Area, point: Point) -> Bool {
+  area.left <= point.x <= area.right and area.top <= point.y <= area.bottom
+}
+
+fn borders(area: Area, wall: Wall) -> Bool {
+  contains(area, wall.point(wall.from)) and contains(area, wall.point(wall.to))
+}
+
+test "a number always gives the same house, and the next gives another" {
+  expect generate(42) == generate(42)
+  expect generate(42).rooms != generate(43).rooms
+}
+
+test "the rooms fill the house, and each holds its own gadget and no other" (number: HouseNumber) {
+  house = generate(number)
+  expect house.rooms.sum(room => room.area.width() * room.area.height()) == 840 * 480
+  expect Set.of(house.rooms.map(room => room.device.room)).size == 9
+  for room in house.rooms {
+    expect house.floor.spots.filter(spot => contains(room.area, spot)) == [room.gadget_spot]
+  }
+
+  // Each inner wall is on the edge of two rooms, and the outer wall is on the edge of one.
+  edges = house.rooms.sum(room => 2 * (room.area.width() + room.area.height()))
+  expect edges == 2 * house.floor.walls.sum(wall => wall.length()) + 2 * (840 + 480)
+}
+
+test "you can walk to every room" (number: HouseNumber) {
+  house = generate(number)
+  doors = house.floor.walls.filter(wall => wall.material == :doorway)
+  var reached = [house.rooms[0].area].map(area => area)
+  for _ in 0..8 {
+    open_doors = doors.filter(door => reached.any(area => borders(area, door)))
+    reached =
+      house.rooms.map(room => room.area).filter(area => open_doors.any(door => borders(area, door)))
+  }
+
+  expect reached.size == 9
+}
+
+test "each player has five or six blind spots" (number: HouseNumber) {
+  house = generate(number)
+  var blind_spots = [0, 0, 0]
+  for listener in 0..9 {
+    for talker in 0..9 {
+      if not house.floor.hears(listener, talker) { blind_spots[listener / 3] += 1 }
+    }
+  }
+
+  expect blind_spots.all(count => count is 5 | 6)
+  expect not house.floor.hears(house.find(:tv), house.find(:toaster))
+}
