@@ -1,0 +1,109 @@
+// What everyone can see at the start of a round, which is the dice and the messages, and what comes
+// of the plans that they make with them.
+import json { Json }
+import random { Rng }
+import ./air { Burst, Length, Sender, Wait }
+import ./devices
+import ./house { House, HouseNumber }
+import ./seats { Gadget, Seat, gadget_count, gadgets_each, seat_count }
+
+pub const dice_each = 4
+
+// A die's position in its owner's roll.
+pub type Die = Int where 0 <= it < dice_each
+
+// Each player gets one message of each of a round's lengths, so all can score the same.
+pub table Round | title: Str    | lengths: [Length; 3] {
+  breakfast     | "Breakfast"   | [1, 2, 3]
+  lunch         | "Lunch"       | [1, 2, 4]
+  teatime       | "Teatime"     | [2, 3, 4]
+  dinner        | "Dinner"      | [2, 3, 5]
+  movie_night   | "Movie night" | [2, 4, 6]
+}
+
+pub data Message { length: Length, topic: Text }
+
+pub data Deal { house: House, rolls: [[Wait; dice_each]; seat_count], messages: List<Message> }
+  where messages.size == gadget_count
+
+// The die that goes on each of a player's gadgets. No die is used twice, and one is left over.
+pub data Plan { dice: [Die; gadgets_each] }
+  where dice[0] != dice[1] and dice[0] != dice[2] and dice[1] != dice[2]
+
+pub Plan is Json
+
+pub type Plans = [Plan; seat_count]
+
+pub const all_plans: List<Plan> = list_plans()
+
+fn list_plans() -> List<Plan> {
+  var plans = List<Plan>()
+  for a in 0..dice_each {
+    for b in 0..dice_each {
+      for c in 0..dice_each {
+        if a != b and a != c and b != c { plans.push(Plan { dice: [a, b, c] }) }
+      }
+    }
+  }
+
+  plans
+}
+
+// The house's number settles the dice too, so friends can compare scores on the same day.
+pub fn Deal.new(number: HouseNumber, round: Round) -> Deal {
+  home = house.generate(number)
+  var rng = random.stream(number, 1 + Int(round))
+  rolls = [roll(edit rng), roll(edit rng), roll(edit rng)]
+  Deal { rolls, messages: write_messages(edit rng, home, round), house: home }
+}
+
+fn roll(edit rng: Rng) -> [Wait; dice_each] {
+  var faces: [Wait; dice_each] = [1; dice_each]
+  for edit face in faces { face = rng.between(1, air.die_sides) }
+  faces.sort()
+  faces
+}
+
+fn write_messages(edit rng: Rng, home: House, round: Round) -> List<Message> {
+  var messages = List<Message>()
+  for seat in 0..seat_count {
+    var ranks = [0, 1, 2]
+    rng.shuffle(edit ranks)
+
+    // On movie night, the TV's message has to be the movie.
+    tv = home.find(:tv)
+    if round == :movie_night and seats.owner(tv) == seat {
+      ranks.swap(seats.place_of(tv), ranks.find(2) else panic("a rank was lost"))
+    }
+
+    for place, rank in ranks {
+      topics = devices.topics(home.device(seats.gadget_at(seat, place)))
+      messages.push(Message { length: round.lengths[rank], topic: topics[rank] })
+    }
+  }
+
+  messages
+}
+
+pub fn Deal.wait(self, plans: Plans, gadget: Gadget) -> Wait {
+  seat = seats.owner(gadget)
+  @rolls[seat][plans[seat].dice[seats.place_of(gadget)]]
+}
+
+pub fn Deal.play(self, plans: Plans) -> List<Burst> {
+  claim result.size == gadget_count
+
+  senders = List.filled_by(gadget_count, gadget => {
+    Sender { wait: @wait(plans, gadget), length: @messages[gadget].length }
+  })
+
+  air.schedule(@house.floor, senders)
+}
+
+pub fn score(bursts: [Burst], seat: Seat) -> Int {
+  require bursts.size == gadget_count
+
+  var total = 0
+  for place in 0..gadgets_each { total += air.points(bursts, seats.gadget_at(seat, place)) }
+  total
+}
