@@ -1,0 +1,89 @@
+// A game of five rounds. This file keeps each plan secret until all three are in.
+import json { Json }
+import ./deal { Deal, Plan, Plans, Round }
+import ./house { HouseNumber }
+import ./rival { Skill }
+import ./seats { Seat, seat_count }
+
+pub type Player = person | computer(Skill)
+
+pub data Setup { number: HouseNumber, players: [Player; seat_count] }
+
+// The house and the dice follow from the setup, so only the plans have to be kept.
+pub type Game {
+  pub readonly setup: Setup,
+  // The plans of the rounds before this one.
+  pub readonly earlier: List<Plans>,
+  // This round's plans, which other files can only read through `revealed`.
+  sealed: [Plan?; seat_count],
+}
+  claim @earlier.size <= Round.all.size
+
+pub Game is Json
+
+// A computer's plan depends on the setup and the round, and on nothing that a person has chosen.
+fn opening_plans(setup: Setup, round: Round) -> [Plan?; seat_count] {
+  dealt = Deal(setup.number, round)
+  var plans: [Plan?; seat_count] = [none; seat_count]
+  for seat, player in setup.players {
+    if player is :computer(skill) {
+      plans[seat] = rival.choose(dealt, seat, skill, setup.number * Round.all.size + Int(round))
+    }
+  }
+
+  plans
+}
+
+pub fn Game.new(setup: Setup) -> Game {
+  claim result.setup == setup and result.earlier.is_empty()
+  claim result.sealed == opening_plans(setup, :breakfast)
+
+  Game { setup, earlier: [], sealed: opening_plans(setup, :breakfast) }
+}
+
+// This is none once the game is over.
+pub fn Game.round(self) -> Round? { Round.all.get(@earlier.size) }
+
+// The first seat that still has to plan.
+pub fn Game.turn(self) -> Seat? {
+  if @round() is none { return none }
+  @sealed.find_where(plan => plan is none)
+}
+
+// Takes a seat's plan, if it's that seat's turn. A plan can't be changed once it's in.
+pub fn Game.seal(edit self, seat: Seat, plan: Plan) {
+  claim @setup == old @setup and @earlier == old @earlier
+  claim if old @turn() == seat { @sealed[seat] == plan } else { identical(self, old self) }
+
+  // Nobody's plan changes in answer to this one.
+  claim every other, before in old @sealed {
+    if other != seat or before is not none { @sealed[other] == before }
+  }
+
+  if @turn() == seat { @sealed[seat] = plan }
+}
+
+pub fn Game.revealed(self) -> Plans? {
+  claim (result is none) == @sealed.any(plan => plan is none)
+  claim if result is some(plans) {
+    every seat, plan in plans { @sealed[seat] == plan }
+  }
+
+  [try @sealed[0], try @sealed[1], try @sealed[2]]
+}
+
+// Moves on from a round whose plans have been revealed. The computers plan for the next one here,
+// before any person can.
+pub fn Game.advance(edit self) {
+  claim @setup == old @setup
+  claim if old @round() is not none and old @revealed() is some(plans) {
+    @earlier == old @earlier + [plans]
+      and (if @round() is some(round) { @sealed == opening_plans(@setup, round) })
+  } else {
+    identical(self, old self)
+  }
+
+  if @round() is none { return }
+  @earlier.push(@revealed() else return)
+  @sealed = if @round() is some(round) { opening_plans(@setup, round) } else { [none; seat_count] }
+}

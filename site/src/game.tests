@@ -1,0 +1,46 @@
+import ./deal { all_plans }
+
+const solo = Setup { number: 7, players: [:person, :computer(:sharp), :computer(:dozy)] }
+const two_people = Setup { number: 7, players: [:person, :computer(:dozy), :person] }
+
+test "the computers play the same dice whatever the person does" {
+  start = Game(solo)
+  for plan in all_plans {
+    var game = copy start
+    game.seal(0, plan)
+    plans = game.revealed() else panic("everyone has planned")
+    expect plans[0] == plan and plans[1] == start.sealed[1] and plans[2] == start.sealed[2]
+  }
+}
+
+test "nothing is revealed until the last person has planned" {
+  var game = Game(two_people)
+  game.seal(0, all_plans[3])
+  expect game.revealed() is none and game.turn() == 2
+  game.seal(2, all_plans[5])
+  expect game.revealed() is not none and game.turn() is none
+}
+
+test "a plan that's out of turn, or a second one, is ignored" {
+  var game = Game(two_people)
+  game.seal(2, all_plans[1])
+  game.advance()
+  expect game == Game(two_people)
+  game.seal(0, all_plans[3])
+  game.seal(0, all_plans[4])
+  expect game.sealed[0] == all_plans[3]
+}
+
+test "a game ends after five rounds, and reads back from JSON at every stage" {
+  var game = Game(solo)
+  for round in Round.all {
+    expect game.round() == round and game.turn() == 0
+    expect json.try_decode<Game>(json.encode(game)) == game
+    game.seal(0, all_plans[Int(round)])
+    game.advance()
+  }
+
+  expect game.round() is none and game.turn() is none and game.revealed() is none
+  expect game.earlier.map(plans => plans[0]) == all_plans[..5]
+  expect json.try_decode<Game>(json.encode(game)) == game
+}
