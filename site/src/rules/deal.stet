@@ -4,7 +4,7 @@ import json { Json }
 import random { Rng }
 import ./air { Burst, Length, Sender, Wait }
 import ./devices
-import ./house { House, HouseNumber }
+import ./house { House }
 import ./seats { Gadget, Seat, gadget_count, gadgets_each, seat_count }
 
 pub const dice_each = 4
@@ -50,9 +50,8 @@ fn list_plans() -> List<Plan> {
 }
 
 // The house's number settles the dice too, so friends can compare scores on the same day.
-pub fn Deal.new(number: HouseNumber, round: Round) -> Deal {
-  home = house.generate(number)
-  var rng = random.stream(number, 1 + Int(round))
+pub fn Deal.new(home: House, round: Round) -> Deal {
+  var rng = random.stream(home.number, 1 + Int(round))
   rolls = [roll(edit rng), roll(edit rng), roll(edit rng)]
   Deal { rolls, messages: write_messages(edit rng, home, round), house: home }
 }

@@ -23,7 +23,7 @@ pub Game is Json
 
 // A computer's plan depends on the setup and the round, and on nothing that a person has chosen.
 fn opening_plans(setup: Setup, round: Round) -> [Plan?; seat_count] {
-  dealt = Deal(setup.number, round)
+  dealt = Deal(house.generate(setup.number), round)
   var plans: [Plan?; seat_count] = [none; seat_count]
   for seat, player in setup.players {
     if player is :computer(skill) {

@@ -1,7 +1,7 @@
 // Generates a house from its number, with one gadget in each room.
 import random { Rng }
 import ./devices { Device, RoomKind }
-import ./floor_plan { FloorPlan, Point }
+import ./floor_plan { FloorPlan, Point, Wall }
 import ./rooms { Area }
 import ./seats { Gadget, gadget_count }
 
@@ -12,7 +12,11 @@ pub type HouseNumber = Int where 1 <= it <= highest_number, "Choose a number fro
 pub data Room { area: Area, device: Device, gadget_spot: Point, furniture_spot: Point }
 
 // The rooms are in the order of their gadgets, so the first three belong to the first seat.
-pub type House { pub readonly rooms: List<Room>, pub readonly floor: FloorPlan }
+pub type House {
+  pub readonly number: HouseNumber,
+  pub readonly rooms: List<Room>,
+  pub readonly floor: FloorPlan,
+}
   claim @rooms.size == gadget_count
   // The signal is traced from the very spots where the gadgets are drawn.
   claim every gadget, room in @rooms { @floor.spots[gadget] == room.gadget_spot }
@@ -27,21 +31,30 @@ pub fn House.find(self, device: Device) -> Gadget {
 pub fn generate(number: HouseNumber) -> House {
   var rng = random.stream(number, 0)
   loop {
-    // A layout may have no fair way to furnish it, so each one gets only so many tries.
-    areas = rooms.lay_out(edit rng, gadget_count)
-    for _ in 0..100 {
-      house = furnish(edit rng, areas)
-      if house.is_fair() { return house }
+    var house = furnish(edit rng, number)
+    if not house.has_good_blind_spots() { continue }
+
+    // Such houses are rare, so it's worth trying several ways to share out the gadgets.
+    for _ in 0..20 {
+      var shuffled = copy house.rooms
+      rng.shuffle(edit shuffled)
+      house = assemble(number, shuffled, house.floor.walls)
+      if house.is_shared_fairly() { return house }
     }
   }
 }
 
-fn furnish(edit rng: Rng, areas: [Area]) -> House {
-  var furnished =
-    List.filled_by(gadget_count, i => furnish_room(edit rng, areas[i], RoomKind.all[i]))
-  rng.shuffle(edit furnished)
-  walls = rooms.build_walls(edit rng, areas)
-  House { floor: FloorPlan(walls, furnished.map(room => room.gadget_spot)), rooms: furnished }
+fn furnish(edit rng: Rng, number: HouseNumber) -> House {
+  areas = rooms.lay_out(edit rng, gadget_count)
+  furnished = List.filled_by(gadget_count, i => furnish_room(edit rng, areas[i], RoomKind.all[i]))
+  assemble(number, furnished, rooms.build_walls(edit rng, areas))
+}
+
+fn assemble(number: HouseNumber, furnished: [Room], walls: [Wall]) -> House {
+  require furnished.size == gadget_count
+
+  floor = FloorPlan(walls, furnished.map(room => room.gadget_spot))
+  House { number, rooms: furnished, floor }
 }
 
 fn furnish_room(edit rng: Rng, area: Area, kind: RoomKind) -> Room {
@@ -65,14 +78,21 @@ fn somewhere_in(edit rng: Rng, area: Area) -> Point {
   }
 }
 
-// A fair house has enough blind spots to matter, and shares them out evenly. As a tradition, one of
-// them is between the TV and a rival's toaster.
-fn House.is_fair(self) -> Bool {
-  by_gadget = List.filled_by(gadget_count, gadget => @floor.hidden_from(gadget).size)
-  by_seat = by_gadget.chunks(seats.gadgets_each).map(three => three.sum())
-  (tv, toaster) = (@find(:tv), @find(:toaster))
-  by_gadget.all(count => count <= 4)
-    and by_seat.all(count => 5 <= count <= 6)
-    and seats.owner(tv) != seats.owner(toaster)
-    and not @floor.hears(toaster, tv)
+// How many of the others each gadget can't hear.
+fn House.blind_spots(self) -> List<Int> {
+  List.filled_by(gadget_count, gadget => @floor.hidden_from(gadget).size)
+}
+
+// There are enough blind spots to matter, and no gadget is hopeless. By tradition, the toaster
+// can't hear the TV.
+fn House.has_good_blind_spots(self) -> Bool {
+  counts = @blind_spots()
+  15 <= counts.sum() <= 18
+    and counts.all(count => count <= 4)
+    and not @floor.hears(@find(:toaster), @find(:tv))
+}
+
+fn House.is_shared_fairly(self) -> Bool {
+  @blind_spots().chunks(seats.gadgets_each).all(three => 5 <= three.sum() <= 6)
+    and seats.owner(@find(:tv)) != seats.owner(@find(:toaster))
 }
