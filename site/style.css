@@ -27,3 +27,30 @@ body { background: var(--night); color: var(--chalk) }
 @media (prefers-reduced-motion: reduce) {
   *, ::before, ::after { animation: none !important; transition: none !important }
 }
+
+/* Every screen fills the same three areas of the page's grid. */
+.map-area { grid-area: map }
+.side-area { grid-area: side; display: flex; flex-direction: column; gap: 8px }
+.wide-area { grid-area: wide }
+
+.panel { padding: 12px 14px; border-radius: 16px; background: var(--panel) }
+.panel h2 { margin: 0; font-size: 22px; font-weight: 800; line-height: 1.2 }
+.caption { min-height: 1.4em; margin: 0; color: var(--faint); text-align: center }
+
+/* The button that moves the game on. */
+button.go {
+  flex: none;
+  min-height: 44px;
+  border: 0;
+  border-radius: 12px;
+  background: var(--seat, var(--chalk));
+  color: var(--ink);
+  font-size: 16px;
+  font-weight: 800;
+}
+
+button.go:hover:enabled { filter: brightness(1.08) }
+button.go:disabled { background: var(--raised); color: var(--faint) }
+
+@keyframes pop { from { scale: 1.5; opacity: 0 } }
+@keyframes tumble { from { translate: 90px -24px; rotate: 400deg; scale: 0.5; opacity: 0 } }

@@ -1,27 +1,18 @@
-import ./rules/house
-import ./rules/seats { Gadget, gadget_count }
-import ./views/house_map { Earshot, HouseMap, Token }
-
-const home = house.generate(7)
+import ./session
+import ./views/planning { Planning }
 
 view Page() {
-  var inspected: Gadget? = none
-
-  <main class="dark">
-    <h1>"Everyone Talks at Once"</h1>
-    <HouseMap house={home}>
-      view signals() {
-        if @inspected is some(listener) { <Earshot house={home} listener={listener}/> }
+  <div class="app dark">
+    <header><h1>"Everyone Talks at Once"</h1></header>
+    <main>
+      if session.round is some(round) and session.dealt is some(dealt) {
+        if session.current.turn() is some(seat) {
+          // The key clears the hand whenever the turn changes, even from another tab.
+          <Planning key={(session.setup, round, seat)} dealt={dealt} round={round} seat={seat}/>
+        } else {
+          <p>"The plans are in."</p>
+        }
       }
-      for gadget in 0..gadget_count {
-        <Token
-          house={home}
-          gadget={gadget}
-          id="gadget-{gadget}"
-          on.pointerenter={@inspected = gadget}
-          on.pointerleave={@inspected = none}
-        ></Token>
-      }
-    </HouseMap>
-  </main>
+    </main>
+  </div>
 }

@@ -1,0 +1,29 @@
+// The game that's being played, which the browser keeps from one visit to the next.
+import storage
+import ./rules/deal { Deal, Plan }
+import ./rules/game { Game, Setup }
+import ./rules/house { HouseNumber }
+import ./rules/seats { Seat }
+
+var first_game =
+  Game(Setup { number: random_number(), players: [:person, :computer(:dozy), :computer(:sharp)] })
+
+live saved = storage.slot("game", @first_game)
+
+pub live current = @saved.value
+pub live setup = @current.setup
+pub live home = house.generate(@setup.number)
+pub live round = @current.round()
+pub live dealt = @round.map(round => Deal(@home, round))
+
+pub fn random_number() -> HouseNumber { 1 + Random.below(house.highest_number) }
+
+// Without this, reloading before the first move would roll the dice again.
+task keep_first_game {
+  if @current == @first_game and not @saved.is_unreadable { @saved.set(@first_game) }
+}
+
+pub fn seal(seat: Seat, plan: Plan) {
+  seen = @current
+  @saved.change(it => if it == seen { it.seal(seat, plan) })
+}

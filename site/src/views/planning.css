@@ -1,0 +1,52 @@
+.tray { display: flex; flex-wrap: wrap; align-items: center; gap: 4px 14px }
+.dice { display: flex; gap: 4px }
+.prompt { flex: 1 1 150px; min-height: 2.6em; margin: 0; align-content: center; color: var(--faint); line-height: 1.3 }
+
+.rolled {
+  width: 60px;
+  height: 60px;
+  padding: 0;
+  border-radius: 50%;
+  background: none;
+  cursor: pointer;
+  animation: tumble 0.6s cubic-bezier(0.2, 0.8, 0.3, 1.1) backwards;
+  transition: translate 0.15s, opacity 0.15s;
+}
+
+.rolled :global(svg), .socket :global(svg) { width: 100%; height: 100% }
+.rolled:hover { translate: 0 -2px }
+.rolled.placed { opacity: 0.3 }
+.rolled[aria-pressed="true"] { translate: 0 -5px; opacity: 1; filter: drop-shadow(0 0 2px white) drop-shadow(0 0 8px var(--seat)) }
+
+.gadget-card {
+  display: flex;
+  flex: 1;
+  align-items: center;
+  gap: 12px;
+  width: 100%;
+  padding: 5px 10px;
+  border: 2px solid transparent;
+  border-radius: 12px;
+  background: var(--raised);
+  white-space: normal;
+  cursor: pointer;
+}
+
+.gadget-card:hover, .gadget-card[aria-pressed="true"] { border-color: var(--seat) }
+
+.socket {
+  display: grid;
+  flex: none;
+  place-items: center;
+  width: 50px;
+  height: 50px;
+  border-radius: 50%;
+  outline: 2px dashed #666e9f;
+  outline-offset: -5px;
+  color: var(--faint);
+  font-size: 12px;
+}
+
+.socket.inviting, [aria-pressed="true"] .socket { outline-color: var(--seat); color: var(--seat) }
+.socket:has(svg) { outline: none }
+.socket :global(svg) { animation: pop 0.25s }
