@@ -3,6 +3,7 @@ import test_tabs { BrowserTab, css, open_blank_tab }
 import ./rules/game { Game, Setup }
 
 pub const solo = Setup { number: 7, players: [:person, :computer(:dozy), :computer(:sharp)] }
+pub const two_people = Setup { number: 7, players: [:person, :person, :computer(:sharp)] }
 
 pub fn open_game(setup: Setup) -> BrowserTab {
   tab = open_blank_tab()

@@ -50,6 +50,10 @@ pub fn Game.turn(self) -> Seat? {
   @sealed.find_where(plan => plan is none)
 }
 
+pub fn Game.is_last_to_plan(self, seat: Seat) -> Bool {
+  @sealed.find_last_where(plan => plan is none) == seat
+}
+
 // Takes a seat's plan, if it's that seat's turn. A plan can't be changed once it's in.
 pub fn Game.seal(edit self, seat: Seat, plan: Plan) {
   claim @setup == old @setup and @earlier == old @earlier

@@ -48,5 +48,5 @@
 }
 
 .socket.inviting, [aria-pressed="true"] .socket { outline-color: var(--seat); color: var(--seat) }
-.socket:has(svg) { outline: none }
+.gadget-card .socket:has(svg) { outline: none }
 .socket :global(svg) { animation: pop 0.25s }

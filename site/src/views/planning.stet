@@ -2,12 +2,14 @@
 import icons { Icon }
 import ../rules/deal { Deal, Die, Round, dice_each }
 import ../rules/hand { Hand }
-import ../rules/seats { Gadget, Place, Seat, gadget_count, gadgets_each, seat_count }
+import ../rules/seats { Gadget, Seat, gadget_count, gadgets_each }
 import ../rules/words
 import ../session
+import ./briefing { Briefing }
 import ./die { DieFace }
 import ./gadget_card { GadgetFacts }
 import ./house_map { Earshot, HouseMap, Token }
+import ./rivals { Rivals }
 
 pub view Planning(dealt: Deal, round: Round, seat: Seat) {
   var has_rolled = false
@@ -57,12 +59,10 @@ pub view Planning(dealt: Deal, round: Round, seat: Seat) {
     if @has_rolled {
       <Bench dealt={dealt} seat={seat} hand={edit @hand} inspected={edit @inspected}/>
     } else {
-      <h2>{round.title}</h2>
-      <button class="go" autofocus on.click={@has_rolled = true}>
-        <Icon name={icons.dices}/>"Roll the dice"
-      </button>
+      <Briefing round={round} seat={seat} on.roll={@has_rolled = true}/>
     }
   </section>
+  <Rivals dealt={dealt} viewer={seat} has_rolled={@has_rolled} inspected={edit @inspected}/>
 }
 
 view Bench(dealt: Deal, seat: Seat, edit hand: Hand, edit inspected: Gadget?) {
@@ -115,7 +115,7 @@ view Bench(dealt: Deal, seat: Seat, edit hand: Hand, edit inspected: Gadget?) {
     on.click={if @hand.plan() is some(plan) { session.seal(seat, plan) }}
   >
     <Icon name={icons.wifi}/>
-    "Everyone talk!"
+    if session.current.is_last_to_plan(seat) { "Everyone talk!" } else { "Lock in and pass it on" }
   </button>
 }
 
