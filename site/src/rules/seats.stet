@@ -19,3 +19,6 @@ pub fn gadget_at(seat: Seat, place: Place) -> Gadget {
 
   seat * gadgets_each + place
 }
+
+pub const all_seats: List<Seat> = List.filled_by(seat_count, seat => seat)
+pub const all_gadgets: List<Gadget> = List.filled_by(gadget_count, gadget => gadget)

@@ -1,0 +1,97 @@
+// A round once its plans are revealed, slot by slot. The map and the timeline both draw from this.
+import ./air { Burst, Wait }
+import ./deal { Deal, Plans }
+import ./seats { Gadget, Seat, gadget_count, gadgets_each }
+
+// A waiting gadget has the number of quiet slots that it still needs, counting this one.
+pub type Activity = counting(Int) | holding(Int) | talking | clashing | delivered | lost
+
+// Some gadgets began to talk in this slot, over each other or over those who were already talking.
+pub data Crash { slot: Int, starters: List<Gadget>, interrupted: List<Gadget> }
+
+pub type Broadcast {
+  pub readonly dealt: Deal,
+  pub readonly plans: Plans,
+  pub readonly bursts: List<Burst>,
+}
+  claim @bursts.size == gadget_count
+
+pub fn Broadcast.new(dealt: Deal, plans: Plans) -> Broadcast {
+  Broadcast { bursts: dealt.play(plans), dealt, plans }
+}
+
+// The number of slots until the air falls silent.
+pub fn Broadcast.duration(self) -> Int {
+  @bursts.map(burst => burst.end()).max() else panic("there are no gadgets")
+}
+
+pub fn Broadcast.wait(self, gadget: Gadget) -> Wait { @dealt.wait(@plans, gadget) }
+
+pub fn Broadcast.points(self, gadget: Gadget) -> Int { air.points(@bursts, gadget) }
+
+pub fn Broadcast.score(self, seat: Seat) -> Int { deal.score(@bursts, seat) }
+
+// What a seat has scored from the messages that were over before this slot.
+pub fn Broadcast.score_before(self, seat: Seat, slot: Int) -> Int {
+  var total = 0
+  for place in 0..gadgets_each {
+    gadget = seats.gadget_at(seat, place)
+    if @bursts[gadget].end() <= slot { total += @points(gadget) }
+  }
+
+  total
+}
+
+pub fn Broadcast.talkers(self, slot: Int) -> List<Gadget> {
+  seats.all_gadgets.filter(gadget => @bursts[gadget].covers(slot))
+}
+
+pub fn Broadcast.activity(self, gadget: Gadget, slot: Int) -> Activity {
+  burst = @bursts[gadget]
+  if slot >= burst.end() {
+    return if @points(gadget) > 0 { :delivered } else { :lost }
+  }
+
+  if slot >= burst.start {
+    return if @talkers(slot).size > 1 { :clashing } else { :talking }
+  }
+
+  var left: Int = @wait(gadget)
+  for earlier in 0..slot {
+    if not @hears_talk(gadget, earlier) { left -= 1 }
+  }
+
+  if @hears_talk(gadget, slot) { :holding(left) } else { :counting(left) }
+}
+
+fn Broadcast.hears_talk(self, gadget: Gadget, slot: Int) -> Bool {
+  air.hears_talk(@dealt.house.floor, @bursts, gadget, slot)
+}
+
+pub fn Broadcast.crash_at(self, slot: Int) -> Crash? {
+  talkers = @talkers(slot)
+  starters = talkers.filter(gadget => @bursts[gadget].start == slot)
+  if talkers.size < 2 or starters.is_empty() { return none }
+  Crash { slot, starters, interrupted: talkers.filter(gadget => @bursts[gadget].start < slot) }
+}
+
+// The messages that this crash spoiled, leaving out any that an earlier one already had.
+pub fn Broadcast.casualties(self, crash: Crash) -> List<Gadget> {
+  @talkers(crash.slot).filter(gadget => not @was_spoiled_before(gadget, crash.slot))
+}
+
+fn Broadcast.was_spoiled_before(self, gadget: Gadget, slot: Int) -> Bool {
+  for earlier in @bursts[gadget].start..slot {
+    if @talkers(earlier).size > 1 { return true }
+  }
+
+  false
+}
+
+pub fn Broadcast.cost(self, crash: Crash) -> Int {
+  @casualties(crash).sum(gadget => Int(@bursts[gadget].length))
+}
+
+pub fn Broadcast.crashes(self) -> List<Crash> {
+  List.filled_by(@duration(), slot => slot).filter_map(slot => @crash_at(slot))
+}
