@@ -1,5 +1,7 @@
+import ./rules/broadcast { Broadcast }
 import ./session
 import ./views/planning { Planning }
+import ./views/replay { Replay }
 
 view Page() {
   <div class="app dark">
@@ -9,8 +11,8 @@ view Page() {
         if session.current.turn() is some(seat) {
           // The key clears the hand whenever the turn changes, even from another tab.
           <Planning key={(session.setup, round, seat)} dealt={dealt} round={round} seat={seat}/>
-        } else {
-          <p>"The plans are in."</p>
+        } else if session.current.revealed() is some(plans) {
+          <Replay key={(session.setup, round, plans)} aired={Broadcast(dealt, plans)}/>
         }
       }
     </main>

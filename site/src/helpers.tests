@@ -19,3 +19,23 @@ pub fn assign(tab: BrowserTab, dice: [Int]) {
     tab.click(css("#card-{place}"))
   }
 }
+
+// Plays the first round of the solo game, in which the console waits 3, the car 7 and the phone 9.
+// It goes like this, where a dot is a count, a dash is a hold, # is talk and X is an overlap.
+//
+//     car       ...---...----.X
+//     console   ...###
+//     phone     ...---....---.--.##
+//     doorbell  ...---...-....--.--.X
+//     vacuum    ...---....---.XX
+//     TV        ...---....###
+//     speaker   ...---...#
+//     printer   .........----.--.--.X##
+//     toaster   ...---...-....XX
+pub fn open_breakfast() -> BrowserTab {
+  tab = open_game(solo)
+  tab.click("Roll the dice")
+  assign(tab, [1, 0, 3])
+  tab.click("Everyone talk!")
+  tab
+}

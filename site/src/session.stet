@@ -23,7 +23,13 @@ task keep_first_game {
   if @current == @first_game and not @saved.is_unreadable { @saved.set(@first_game) }
 }
 
+// Each of these changes the game only if another tab hasn't just moved it on.
 pub fn seal(seat: Seat, plan: Plan) {
   seen = @current
   @saved.change(it => if it == seen { it.seal(seat, plan) })
+}
+
+pub fn advance() {
+  seen = @current
+  @saved.change(it => if it == seen { it.advance() })
 }

@@ -1,0 +1,70 @@
+// Plays a revealed round back.
+import icons { Icon }
+import ../rules/broadcast { Broadcast }
+import ../session
+import ./timeline { Legend, Timeline }
+
+pub view Replay(aired: Broadcast) {
+  // The slot under the playhead, and the furthest that it has been. The end is one past the last
+  // slot.
+  var now = 0
+  var seen = 0
+  var is_playing = true
+
+  live end = aired.duration()
+
+  fn move_to(slot: Int) {
+    @now = slot.clamp(0, @end)
+    @seen = max(@seen, @now)
+  }
+
+  fn seek(slot: Int) {
+    @is_playing = false
+    move_to(slot)
+  }
+
+  fn play_or_pause() {
+    if @now == @end { @now = 0 }
+    @is_playing = not @is_playing
+  }
+
+  task play {
+    run while @is_playing
+
+    while @now < @end {
+      await sleep(time_on(aired, @now))
+      move_to(@now + 1)
+    }
+
+    @is_playing = false
+  }
+
+  <section class="wide-area panel" aria-label="Timeline">
+    <div class="controls">
+      <button class="small" autofocus on.click={play_or_pause()}>
+        if @is_playing {
+          <Icon name={icons.pause}/>"Pause"
+        } else if @now == @end {
+          <Icon name={icons.rotate_ccw}/>"Replay"
+        } else {
+          <Icon name={icons.play}/>"Play"
+        }
+      </button>
+      <button class="small" disabled={@now == @end} on.click={seek(@end)}>
+        <Icon name={icons.skip_forward}/>"Skip to the end"
+      </button>
+      <Legend/>
+    </div>
+    <Timeline aired={aired} now={@now} seen={@seen} on.seek={seek(value)}/>
+  </section>
+  <section class="side-area panel">
+    <button class="go" disabled={@seen < @end} on.click={session.advance()}>"Next round"</button>
+  </section>
+}
+
+// Playback waits at the start so that the dice can be read, lingers on a crash, and hurries through
+// silence.
+fn time_on(aired: Broadcast, slot: Int) -> Duration {
+  if slot == 0 or aired.crash_at(slot) is not none { return 1200ms }
+  if aired.talkers(slot).is_empty() { 300ms } else { 420ms }
+}

@@ -1,0 +1,84 @@
+import test_tabs { BrowserTab, becomes_true, css, wait }
+import ../helpers { open_breakfast }
+
+with test_tabs
+
+// Reads a lane's cells back from the drawing, in the marks that helpers.tests uses.
+fn lane(tab: BrowserTab, gadget: Int) -> Text {
+  var marks = ""
+  for slot in 0..tab.count(css("#lane-{gadget} .cell")) {
+    cell = "#lane-{gadget} > svg:nth-of-type({slot + 1})"
+    for (kind, mark) in [("counting", "."), ("holding", "-"), ("talking", "#"), ("clashing", "X")] {
+      if tab.count(css("{cell} .{kind}")) == 1 { marks.add(mark) }
+    }
+  }
+
+  marks
+}
+
+test "the timeline shows what every gadget did, and what it scored" {
+  tab = open_breakfast()
+  tab.click("Skip to the end")
+  expect List.filled_by(9, gadget => lane(tab, gadget)) == [
+    "...---...----.X",
+    "...###",
+    "...---....---.--.##",
+    "...---...-....--.--.X",
+    "...---....---.XX",
+    "...---....###",
+    "...---...#",
+    ".........----.--.--.X##",
+    "...---...-....XX",
+  ]
+  expect tab.texts(css("#lane-6 .counting")) == ["6", "5", "4", "3", "2", "1"]
+  expect tab.texts(css(".results li"))
+    == ["lost", "+3", "+2", "lost", "lost", "+3", "+1", "lost", "lost"]
+
+  // The overlaps are in slots 14, 15 and 20 of 23, counting from 0.
+  expect tab.count(css(".jam")) == 3 and tab.count(css(".jam[x='60.870%']")) == 1
+  expect tab.attribute(css("#lane-0 > svg:last-of-type"), "x") == "60.870%"
+}
+
+test "playback gives nothing away early, and can be paused" {
+  tab = open_breakfast()
+  wait(2s)
+  tab.click("Pause")
+  wait(5s)
+  expect lane(tab, 1) == "...#" and tab.count(css(".results b")) == 0
+  expect tab.is_disabled("Next round")
+  tab.click("Play")
+  expect becomes_true(20s, () => tab.is_visible("Replay"))
+  expect tab.is_enabled("Next round")
+}
+
+test "scrubbing back stops playback, and keeps what's been seen" {
+  tab = open_breakfast()
+  tab.type("Time slot", "12")
+  tab.type("Time slot", "2")
+  wait(3s)
+  expect tab.value("Time slot") == "2" and lane(tab, 5) == "...---....##"
+  tab.click("Skip to the end")
+  tab.click("Replay")
+  expect tab.value("Time slot") == "1" and tab.is_enabled("Next round")
+}
+
+test "a click on the lanes goes to the slot that's under it" {
+  tab = open_breakfast()
+  tab.click("Pause")
+  width = tab.bounding_box(css(".track")).width
+  for (across, slot) in [(0.9, "1"), (14.1, "15"), (14.9, "15"), (22.5, "23")] {
+    tab.point_at(css(".track"), width * across / 23.0, 100.0)
+    tab.pointer_down()
+    tab.pointer_up()
+    expect tab.value("Time slot") == slot
+  }
+}
+
+test "a reload can't take back a plan, and a double click moves on by one round" {
+  tab = open_breakfast()
+  tab.reload()
+  tab.click("Skip to the end")
+  expect lane(tab, 1) == "...###"
+  tab.double_click("Next round")
+  expect tab.texts(css(".rival.seat-1 .length")).sorted() == ["1 point", "2 points", "4 points"]
+}
