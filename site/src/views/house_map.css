@@ -1,4 +1,4 @@
-.house { display: block; width: 100%; user-select: none }
+.house { display: block; width: 100%; overflow: visible; user-select: none }
 
 .floor { fill: #f0ddbb }
 .floor.bedroom, .floor.study { fill: #ead2b0 }
@@ -23,10 +23,6 @@
 .brick { stroke: #6e2410; stroke-width: 1.5 }
 .clay { fill: var(--brick) }
 .mortar { fill: none; stroke: #f6cdb2; stroke-width: 1.2 }
-
-.shadows { fill: #1b1440; opacity: 0.45 }
-.heard { stroke: #2b8a4b; stroke-width: 2; opacity: 0.55 }
-.unheard { stroke: #e11d35; stroke-width: 3; stroke-dasharray: 2 7; stroke-linecap: round }
 
 .token { color: var(--ink); outline: none }
 .disc { fill: var(--seat); stroke: var(--ink); stroke-width: 2.5; filter: drop-shadow(0 3px 0 rgb(27 24 48 / 0.3)) }

@@ -103,37 +103,6 @@ view Brick(wall: Wall) {
   />
 }
 
-// Shades all that a gadget can't hear, and joins it to each of the others.
-pub view Earshot(house: House, listener: Gadget) {
-  live spot = house.floor.spots[listener]
-
-  <g class="shadows">
-    for i, wall in house.floor.walls key i {
-      if wall.material == :brick { <polygon points={shadow(wall, @spot)}/> }
-    }
-  </g>
-  for talker, other in house.floor.spots key talker {
-    if talker == listener { continue }
-    <line
-      class={if house.floor.hears(listener, talker) { "heard" } else { "unheard" }}
-      x1={@spot.x}
-      y1={@spot.y}
-      x2={other.x}
-      y2={other.y}
-    />
-  }
-}
-
-// The shadow's far edge is well outside the house, where it's clipped.
-fn shadow(wall: Wall, lamp: Point) -> Text {
-  (a, b) = (wall.point(wall.from), wall.point(wall.to))
-  "{a.x},{a.y} {b.x},{b.y} {far_behind(b, lamp)} {far_behind(a, lamp)}"
-}
-
-fn far_behind(corner: Point, lamp: Point) -> Text {
-  "{corner.x + 30 * (corner.x - lamp.x)},{corner.y + 30 * (corner.y - lamp.y)}"
-}
-
 // A gadget in its owner's color. The children are its badges, which are drawn around the origin.
 pub view Token(house: House, gadget: Gadget, children: view(), ...g) {
   live device = house.device(gadget)

@@ -8,8 +8,9 @@ import ../session
 import ./briefing { Briefing }
 import ./die { DieFace }
 import ./gadget_card { GadgetFacts }
-import ./house_map { Earshot, HouseMap, Token }
+import ./house_map { HouseMap, Token }
 import ./rivals { Rivals }
+import ./signals { Earshot }
 
 pub view Planning(dealt: Deal, round: Round, seat: Seat) {
   var has_rolled = false

@@ -2,6 +2,7 @@
 import icons { Icon }
 import ../rules/broadcast { Broadcast }
 import ../session
+import ./live_map { LiveMap }
 import ./timeline { Legend, Timeline }
 
 pub view Replay(aired: Broadcast) {
@@ -39,6 +40,7 @@ pub view Replay(aired: Broadcast) {
     @is_playing = false
   }
 
+  <LiveMap aired={aired} now={@now}/>
   <section class="wide-area panel" aria-label="Timeline">
     <div class="controls">
       <button class="small" autofocus on.click={play_or_pause()}>

@@ -1,0 +1,17 @@
+text { fill: var(--ink); font-size: 15px; font-weight: 800; text-anchor: middle }
+
+.status-badge circle { stroke: var(--ink); stroke-width: 2 }
+.held { filter: grayscale(1) }
+.paused { fill: var(--chalk) }
+.delivered { fill: var(--clear) }
+.lost { fill: var(--crash) }
+.mark { stroke: var(--ink); stroke-width: 3; stroke-linecap: round }
+
+.bubble { fill: var(--ink); animation: pop 0.2s }
+.bubble text { fill: white; font-weight: 600 }
+.bubble.garbled { fill: #c8102e; animation: rattle 0.18s 4 }
+
+@keyframes rattle {
+  25% { rotate: -4deg }
+  75% { rotate: 4deg }
+}
