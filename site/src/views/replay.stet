@@ -2,6 +2,7 @@
 import icons { Icon }
 import ../rules/broadcast { Broadcast }
 import ../session
+import ./commentary { Commentary }
 import ./live_map { LiveMap }
 import ./timeline { Legend, Timeline }
 
@@ -60,6 +61,7 @@ pub view Replay(aired: Broadcast) {
     <Timeline aired={aired} now={@now} seen={@seen} on.seek={seek(value)}/>
   </section>
   <section class="side-area panel">
+    <Commentary aired={aired} seen={@seen} on.seek={seek(value)}/>
     <button class="go" disabled={@seen < @end} on.click={session.advance()}>"Next round"</button>
   </section>
 }

@@ -1,0 +1,46 @@
+import ./air { Wait }
+import ./broadcast { example }
+import ./deal { Deal, Plan, Plans, Round }
+import ./house { HouseNumber }
+
+const solo = Setup { number: 7, players: [:person, :computer(:dozy), :computer(:sharp)] }
+
+test "the story says how the toaster ruined the movie" {
+  told = entries(solo, example())
+  expect told.map(entry => (entry.known_at, entry.title, entry.points)) == [
+    (4, "The console sent the day-one patch", 3),
+    (6, "The toaster ruined the movie", -5),
+    (13, "The car ruined the dust census", -3),
+    (17, "The phone and the speaker ruined the tax return", -6),
+    (23, "The doorbell sent the ding-dong", 1),
+  ]
+  expect told[1].explanation
+    == "Theo’s toaster couldn’t hear Nan’s TV through the brick, and cut in at slot 7."
+  expect told[2].explanation == "Your car and Nan’s vacuum reached zero together, in slot 14."
+  expect headline(example()) == "The phone and the speaker ruined the tax return"
+}
+
+test "nobody is blamed for a message that was already lost" {
+  // The TV and the speaker start together in slot 1. The doorbell holds for the speaker's one
+  // slot, and then cuts in on the end of the movie, which it can't hear.
+  rolls: [[Wait; 4]; 3] = [[12, 12, 12, 12], [2, 12, 1, 1], [1, 12, 12, 12]]
+  in_order = Plan { dice: [0, 1, 2] }
+  aired = Broadcast(Deal { ..example().dealt, rolls }, [in_order, in_order, in_order])
+  expect entries(solo, aired)[..2].map(entry => (entry.title, entry.points))
+    == [("The speaker ruined the movie", -4), ("The doorbell joined the pile-up", -1)]
+}
+
+test "whoever is said to be behind brick really is" (
+  number: HouseNumber,
+  round: Round,
+  plans: Plans,
+) {
+  home = house.generate(number)
+  aired = Broadcast(Deal(home, round), plans)
+  for crash in aired.crashes() {
+    expect not culprits(aired, crash).is_empty()
+    expect crash.starters.all(
+      late => crash.interrupted.all(early => not home.floor.hears(late, early))
+    )
+  }
+}
