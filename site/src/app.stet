@@ -2,10 +2,14 @@ import ./rules/broadcast { Broadcast }
 import ./session
 import ./views/planning { Planning }
 import ./views/replay { Replay }
+import ./views/scoreboard { RoundTrack }
 
 view Page() {
   <div class="app dark">
-    <header><h1>"Everyone Talks at Once"</h1></header>
+    <header>
+      <h1><img src="/icon.svg" alt=""/>"Everyone Talks at Once"</h1>
+      <RoundTrack/>
+    </header>
     <main>
       if session.round is some(round) and session.dealt is some(dealt) {
         if session.current.turn() is some(seat) {

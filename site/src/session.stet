@@ -4,6 +4,7 @@ import ./rules/deal { Deal, Plan }
 import ./rules/game { Game, Setup }
 import ./rules/house { HouseNumber }
 import ./rules/seats { Seat }
+import ./rules/standings
 
 var first_game =
   Game(Setup { number: random_number(), players: [:person, :computer(:dozy), :computer(:sharp)] })
@@ -15,6 +16,8 @@ pub live setup = @current.setup
 pub live home = house.generate(@setup.number)
 pub live round = @current.round()
 pub live dealt = @round.map(round => Deal(@home, round))
+pub live history = standings.history(@home, @current)
+pub live totals = standings.totals(@history)
 
 pub fn random_number() -> HouseNumber { 1 + Random.below(house.highest_number) }
 

@@ -10,6 +10,7 @@ import ./die { DieFace }
 import ./gadget_card { GadgetFacts }
 import ./house_map { HouseMap, Token }
 import ./rivals { Rivals }
+import ./scoreboard { Scoreboard }
 import ./signals { Earshot }
 
 pub view Planning(dealt: Deal, round: Round, seat: Seat) {
@@ -22,6 +23,7 @@ pub view Planning(dealt: Deal, round: Round, seat: Seat) {
     if @has_rolled and seats.owner(gadget) == seat { @hand.tap_gadget(seats.place_of(gadget)) }
   }
 
+  <Scoreboard/>
   <section class="map-area">
     <HouseMap house={dealt.house}>
       view signals() {

@@ -1,9 +1,11 @@
 // Plays a revealed round back.
 import icons { Icon }
 import ../rules/broadcast { Broadcast }
+import ../rules/seats
 import ../session
 import ./commentary { Commentary }
 import ./live_map { LiveMap }
+import ./scoreboard { Scoreboard }
 import ./timeline { Legend, Timeline }
 
 pub view Replay(aired: Broadcast) {
@@ -41,6 +43,7 @@ pub view Replay(aired: Broadcast) {
     @is_playing = false
   }
 
+  <Scoreboard gains={seats.all_seats.map(seat => aired.score_before(seat, @seen))}/>
   <LiveMap aired={aired} now={@now}/>
   <section class="wide-area panel" aria-label="Timeline">
     <div class="controls">
@@ -62,7 +65,9 @@ pub view Replay(aired: Broadcast) {
   </section>
   <section class="side-area panel">
     <Commentary aired={aired} seen={@seen} on.seek={seek(value)}/>
-    <button class="go" disabled={@seen < @end} on.click={session.advance()}>"Next round"</button>
+    <button class="go" disabled={@seen < @end} on.click={session.advance()}>
+      if session.round == :movie_night { "See who won" } else { "Next round" }
+    </button>
   </section>
 }
 
