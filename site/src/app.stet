@@ -1,5 +1,6 @@
 import ./rules/broadcast { Broadcast }
 import ./session
+import ./views/finale { Finale }
 import ./views/planning { Planning }
 import ./views/replay { Replay }
 import ./views/scoreboard { RoundTrack }
@@ -18,6 +19,8 @@ view Page() {
         } else if session.current.revealed() is some(plans) {
           <Replay key={(session.setup, round, plans)} aired={Broadcast(dealt, plans)}/>
         }
+      } else {
+        <Finale/>
       }
     </main>
   </div>

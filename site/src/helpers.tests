@@ -39,3 +39,17 @@ pub fn open_breakfast() -> BrowserTab {
   tab.click("Everyone talk!")
   tab
 }
+
+// Plays the same positions in the tray in every round of the solo game.
+pub fn play_whole_game() -> BrowserTab {
+  tab = open_game(solo)
+  for round in 1..=5 {
+    tab.click("Roll the dice")
+    assign(tab, [1, 0, 3])
+    tab.click("Everyone talk!")
+    tab.click("Skip to the end")
+    tab.click(if round < 5 { "Next round" } else { "See who won" })
+  }
+
+  tab
+}

@@ -26,6 +26,8 @@ task keep_first_game {
   if @current == @first_game and not @saved.is_unreadable { @saved.set(@first_game) }
 }
 
+pub fn start(chosen: Setup) { @saved.set(Game(chosen)) }
+
 // Each of these changes the game only if another tab hasn't just moved it on.
 pub fn seal(seat: Seat, plan: Plan) {
   seen = @current

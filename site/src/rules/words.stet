@@ -49,5 +49,18 @@ pub fn hearing(house: House, gadget: Gadget) -> Text {
   }
 }
 
+pub fn verdict(setup: Setup, winners: [Seat]) -> Text {
+  [only] = winners else {
+    names = winners.map(seat => if is_you(setup, seat) { "you" } else { player(setup, seat) })
+    return "{capitalized(listed(names))} share the win!"
+  }
+
+  if is_you(setup, only) { "You win!" } else { "{player(setup, only)} wins!" }
+}
+
+const example = Setup { number: 1, players: [:computer(:dozy), :person, :computer(:dozy)] }
+
+expect verdict(example, [1]) == "You win!" and verdict(example, [2]) == "Theo wins!"
+expect verdict(example, [0, 1]) == "Robin and you share the win!"
 expect listed(["a"]) == "a" and listed(["a", "b", "c"], conjunction: "or") == "a, b or c"
 expect capitalized("the TV") == "The TV" and capitalized("") == ""

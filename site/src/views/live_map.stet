@@ -50,7 +50,7 @@ fn caption(aired: Broadcast, now: Int) -> Text {
   }
 }
 
-view Badge(activity: Activity, points: Int) {
+pub view Badge(activity: Activity, points: Int) {
   <g class="status-badge" transform="translate(26 -22)">
     match activity {
       :counting(left) => <DieFace face={left} x="-19" y="-19" width="38" height="38"/>

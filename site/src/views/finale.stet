@@ -1,0 +1,115 @@
+// The end of the game: who won, which gadgets stood out, and how each round went.
+import fields
+import icons { Icon }
+import extra/data_table
+import ../rules/deal { Round }
+import ../rules/game { Setup }
+import ../rules/seats { gadget_count }
+import ../rules/standings { Award }
+import ../rules/story
+import ../rules/words
+import ../session
+import ./gadget_card { Emblem }
+import ./house_map { HouseMap, Token }
+import ./live_map { Badge }
+import ./scoreboard { Scoreboard }
+
+pub view Finale() {
+  live winners = standings.winners(session.totals)
+
+  <Scoreboard/>
+  <section class="side-area panel seat-{@winners[0]}">
+    <h2 class="verdict" tabindex="-1" autofocus>
+      <Icon name={icons.trophy}/>{words.verdict(session.setup, @winners)}
+    </h2>
+    <ul class="awards">
+      for award in Award.all {
+        gadget = standings.holder(session.history, award) else continue
+        name = words.capitalized(words.owned(session.setup, session.home, gadget))
+        <li>
+          <Emblem house={session.home} gadget={gadget}/>
+          <span>
+            <b>{award.title}</b>
+            "{name} {citation(award, standings.tally(session.history, award, gadget))}."
+          </span>
+        </li>
+      }
+    </ul>
+    <button
+      class="go"
+      on.click={session.start(Setup { ..session.setup, number: session.random_number() })}
+    >
+      "Play again in a new house"
+    </button>
+  </section>
+  <section class="map-area">
+    <HouseMap house={session.home}>
+      view signals() {}
+      for gadget in 0..gadget_count {
+        points = standings.tally(session.history, :star, gadget)
+        <Token house={session.home} gadget={gadget}>
+          <Badge activity={if points > 0 { :delivered } else { :lost }} points={points}/>
+        </Token>
+      }
+    </HouseMap>
+    <p class="caption">
+      "A friend who plays house {session.setup.number} gets the same rooms and dice."
+    </p>
+  </section>
+  <section class="wide-area panel"><RoundTable/></section>
+}
+
+fn citation(award: Award, amount: Int) -> Text {
+  match award {
+    :star => "delivered {amount.with_noun("point", "points")}"
+    :menace => "talked over {amount.with_noun("point", "points")}"
+    :martyr => "held back for {amount.with_noun("slot", "slots")}"
+  }
+}
+
+data RoundRow { round: Text, first: Int, second: Int, third: Int, headline: Text }
+
+RoundRow is fields.Fields
+
+view RoundTable() {
+  live rows = List.filled_by(session.history.size, i => {
+    aired = session.history[i]
+    RoundRow {
+      round: Round.all[i].title,
+      first: aired.score(0),
+      second: aired.score(1),
+      third: aired.score(2),
+      headline: story.headline(aired),
+    }
+  })
+
+  live columns = [
+    data_table.column("round", "Round", sortable: false),
+    data_table.column("headline", "What happened", sortable: false),
+    data_table.column(
+      "first",
+      words.player(session.setup, 0),
+      sortable: false,
+      numeric: true,
+      cell_class: "seat-0",
+    ),
+    data_table.column(
+      "second",
+      words.player(session.setup, 1),
+      sortable: false,
+      numeric: true,
+      cell_class: "seat-1",
+    ),
+    data_table.column(
+      "third",
+      words.player(session.setup, 2),
+      sortable: false,
+      numeric: true,
+      cell_class: "seat-2",
+    ),
+  ]
+
+  live table = data_table.table(@rows, row => row.round, @columns)
+
+  <data_table.Table table={@table} label="Rounds"/>
+}
