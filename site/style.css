@@ -19,6 +19,9 @@
 
 body { background: var(--night); color: var(--chalk) }
 
+dialog :is(input, select) { background-color: var(--night) }
+dialog { --input: #666e9f; background: var(--panel); color: var(--chalk) }
+
 /* Whatever belongs to a player takes its color from --seat. */
 .seat-0 { --seat: #ffc53d }
 .seat-1 { --seat: #4fd8c4 }

@@ -4,6 +4,8 @@ header { display: flex; flex-wrap: wrap; align-items: center; gap: 6px 24px; pad
 h1 { display: flex; align-items: center; gap: 6px; margin: 0; font-size: 19px; font-weight: 800 }
 h1 img { width: 30px }
 
+.tools { display: flex; gap: 2px }
+
 main {
   display: grid;
   grid-template: "map scores" auto "map side" 1fr "wide wide" auto / minmax(0, 7fr) minmax(0, 5fr);
@@ -13,4 +15,10 @@ main {
 @media (max-width: 960px) {
   .app { padding-inline: 10px }
   main { display: flex; flex-direction: column }
+}
+
+@media (max-width: 760px) {
+  header { justify-content: space-between; column-gap: 4px }
+  h1 { font-size: 16px }
+  .tools span { position: absolute; clip-path: inset(50%); width: 1px; overflow: hidden }
 }

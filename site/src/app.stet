@@ -1,27 +1,46 @@
+import icons { Icon }
 import ./rules/broadcast { Broadcast }
 import ./session
 import ./views/finale { Finale }
+import ./views/help { HelpDialog }
+import ./views/new_game { NewGameDialog }
 import ./views/planning { Planning }
 import ./views/replay { Replay }
 import ./views/scoreboard { RoundTrack }
 
+type Sheet = help | new_game
+
 view Page() {
+  var open: Sheet? = none
+
   <div class="app dark">
     <header>
       <h1><img src="/icon.svg" alt=""/>"Everyone Talks at Once"</h1>
       <RoundTrack/>
+      <div class="tools">
+        <button class="ghost small" on.click={@open = :help}>
+          <Icon name={icons.circle_help}/><span>"How to play"</span>
+        </button>
+        <button class="ghost small" on.click={@open = :new_game}>
+          <Icon name={icons.house_plus}/><span>"New game"</span>
+        </button>
+      </div>
     </header>
-    <main>
-      if session.round is some(round) and session.dealt is some(dealt) {
-        if session.current.turn() is some(seat) {
-          // The key clears the hand whenever the turn changes, even from another tab.
-          <Planning key={(session.setup, round, seat)} dealt={dealt} round={round} seat={seat}/>
-        } else if session.current.revealed() is some(plans) {
-          <Replay key={(session.setup, round, plans)} aired={Broadcast(dealt, plans)}/>
-        }
-      } else {
-        <Finale/>
-      }
-    </main>
+    <main><Screen key={session.games_started}/></main>
+    if @open == :help { <HelpDialog on.close={@open = none}/> }
+    if @open == :new_game { <NewGameDialog on.close={@open = none}/> }
   </div>
+}
+
+// The keys start a screen afresh whenever the game moves on, even if another tab moved it.
+view Screen() {
+  if session.round is some(round) and session.dealt is some(dealt) {
+    if session.current.turn() is some(seat) {
+      <Planning key={(session.setup, round, seat)} dealt={dealt} round={round} seat={seat}/>
+    } else if session.current.revealed() is some(plans) {
+      <Replay key={(session.setup, round, plans)} aired={Broadcast(dealt, plans)}/>
+    }
+  } else {
+    <Finale/>
+  }
 }

@@ -9,6 +9,9 @@ import ./rules/standings
 var first_game =
   Game(Setup { number: random_number(), players: [:person, :computer(:dozy), :computer(:sharp)] })
 
+// This tells a game from a fresh start of the very same one.
+pub var games_started = 0
+
 live saved = storage.slot("game", @first_game)
 
 pub live current = @saved.value
@@ -26,7 +29,10 @@ task keep_first_game {
   if @current == @first_game and not @saved.is_unreadable { @saved.set(@first_game) }
 }
 
-pub fn start(chosen: Setup) { @saved.set(Game(chosen)) }
+pub fn start(chosen: Setup) {
+  @saved.set(Game(chosen))
+  @games_started += 1
+}
 
 // Each of these changes the game only if another tab hasn't just moved it on.
 pub fn seal(seat: Seat, plan: Plan) {

@@ -1,0 +1,84 @@
+import test_tabs { css, open_blank_tab, open_tab, role }
+import ./helpers { assign, open_breakfast, open_game, solo }
+
+with test_tabs
+
+test "the rules open and close without disturbing a half-made plan" {
+  tab = open_game(solo)
+  tab.click("Roll the dice")
+  assign(tab, [3])
+  tab.click("How to play")
+  expect tab.is_visible("Ties collide")
+  tab.click("Got it")
+  expect not tab.is_visible("Ties collide") and tab.texts(css(".socket text")) == ["9"]
+}
+
+test "a new game has the house and the players that were chosen" {
+  tab = open_tab("/")
+  tab.click("New game")
+  tab.type(css(".sitters .seat-0 select"), "Sharp computer")
+  expect tab.is_disabled("Move in") and tab.is_visible("At least one player has to be a person.")
+  tab.type(css(".sitters .seat-2 select"), "A person")
+  tab.type(css("dialog input"), "7")
+  tab.click("Move in")
+  expect tab.texts(css(".scoreboard dt")) == ["Robin", "Nan", "You"]
+  tab.click("Roll the dice")
+  expect tab.texts(css(".rolled")) == ["6", "6", "10", "12"]
+}
+
+test "a house that doesn't exist is refused, and Cancel keeps the game" {
+  tab = open_breakfast()
+  tab.click("Skip to the end")
+  tab.click("New game")
+  for number in ["", "0", "10000", "seven"] {
+    tab.type(css("dialog input"), number)
+    tab.press("enter")
+    expect tab.is_disabled("Move in")
+  }
+
+  tab.click("Cancel")
+  expect tab.texts(css(".total")) == ["5", "3", "1"]
+}
+
+test "starting the same game again clears the dice" {
+  tab = open_game(solo)
+  tab.click("Roll the dice")
+  assign(tab, [3])
+  tab.click("New game")
+  tab.type(css("dialog input"), "7")
+  tab.click("Move in")
+  tab.click("Roll the dice")
+  expect tab.count(css(".socket text")) == 0
+}
+
+test "two tabs share one game, and only the first plan counts" {
+  first = open_game(solo)
+  second = open_tab("/")
+  for (tab, dice) in [(second, [0, 1, 2]), (first, [1, 0, 3])] {
+    tab.click("Roll the dice")
+    assign(tab, dice)
+  }
+
+  first.click("Everyone talk!")
+  second.click("Skip to the end")
+  expect second.texts(css(".total")) == ["5", "3", "1"]
+}
+
+test "a saved game that's damaged, or uses a die twice, gives way to a new one" {
+  setup = `"setup":{"number":7,"players":["person","person","person"]},"earlier":[]`
+  for (sealed, is_sound) in [("[0,1,2]", true), ("[0,0,2]", false), ("[0,1", false)] {
+    tab = open_blank_tab(browser: sealed)
+    tab.store(:local, "game", "\{{setup},\"sealed\":[\{\"dice\":{sealed}},null,null]}")
+    tab.visit("/")
+    expect tab.is_visible(if is_sound { "I’m Nan" } else { "Roll the dice" })
+  }
+}
+
+test "the game goes on when the browser can't save it" {
+  tab = open_game(solo)
+  tab.set_storage_full(true)
+  tab.click("Roll the dice")
+  assign(tab, [1, 0, 3])
+  tab.click("Everyone talk!")
+  expect tab.is_visible("Skip to the end")
+}
