@@ -8,12 +8,12 @@
   padding: 0;
   border-radius: 50%;
   background: none;
-  cursor: pointer;
+  touch-action: none;
   animation: tumble 0.6s cubic-bezier(0.2, 0.8, 0.3, 1.1) backwards;
   transition: translate 0.15s, opacity 0.15s;
 }
 
-.rolled :global(svg), .socket :global(svg) { width: 100%; height: 100% }
+.rolled :global(svg), .socket :global(svg) { width: 100%; height: 100%; cursor: grab; touch-action: none }
 .rolled:hover { translate: 0 -2px }
 .rolled.placed { opacity: 0.3 }
 .rolled[aria-pressed="true"] { translate: 0 -5px; opacity: 1; filter: drop-shadow(0 0 2px white) drop-shadow(0 0 8px var(--seat)) }
@@ -50,3 +50,5 @@
 .socket.inviting, [aria-pressed="true"] .socket { outline-color: var(--seat); color: var(--seat) }
 .gadget-card .socket:has(svg) { outline: none }
 .socket :global(svg) { animation: pop 0.25s }
+
+.carried { position: fixed; z-index: 1; width: 60px; translate: -50% -50%; rotate: -12deg; filter: drop-shadow(0 6px 6px rgb(0 0 0 / 0.5)); pointer-events: none }

@@ -1,0 +1,126 @@
+// A person's dice and gadgets. A die can be dragged to a gadget, or each can be tapped in turn.
+import icons { Icon }
+import page
+import extra/sortable/dragging
+import ../rules/deal { Deal, Die, dice_each }
+import ../rules/hand { Hand }
+import ../rules/seats { Gadget, Place, Seat, gadgets_each }
+import ../rules/words
+import ../session
+import ./die { DieFace }
+import ./gadget_card { GadgetFacts }
+
+pub view Bench(dealt: Deal, seat: Seat, edit hand: Hand, edit inspected: Gadget?) {
+  live roll = dealt.rolls[seat]
+  live drag = dragging.drag<Die>(
+    on.lift: lift(value),
+    on.follow: aim(),
+    on.drop: drop(),
+    on.cancel: @hand.let_go(),
+  )
+
+  fn lift(die: Die) {
+    @hand.let_go()
+    @hand.tap_die(die)
+  }
+
+  fn aim() {
+    @inspected = place_under(@drag.pointer, seat).map(place => seats.gadget_at(seat, place))
+  }
+
+  fn drop() {
+    if @hand.chosen is :die(die) and place_under(@drag.pointer, seat) is some(place) {
+      @hand.put(die, place)
+    }
+
+    @hand.let_go()
+  }
+
+  <div class="tray">
+    <div class="dice" role="group" aria-label="Your dice">
+      for die in 0..dice_each {
+        <button
+          class="plain rolled"
+          class.placed={@hand.place_of(die) is not none}
+          id="die-{die}"
+          style.animation-delay="{die * 70}ms"
+          aria-label="Die showing {@roll[die]}"
+          aria-pressed={@hand.chosen == :die(die)}
+          autofocus={die == 0}
+          on.pointerdown={@drag.begin(die, event.handle, on_handle: true)}
+          on.click={@hand.tap_die(die)}
+        >
+          <DieFace face={@roll[die]}/>
+        </button>
+      }
+    </div>
+    <p class="prompt" role="status">{prompt(dealt, seat, @hand)}</p>
+  </div>
+  for place in 0..gadgets_each {
+    gadget = seats.gadget_at(seat, place)
+    <button
+      class="plain gadget-card"
+      id="card-{place}"
+      aria-pressed={@hand.chosen == :gadget(place)}
+      on.pointerenter={@inspected = gadget}
+      on.pointerleave={if not event.touch { @inspected = none }}
+      on.focus={@inspected = gadget}
+      on.click={@hand.tap_gadget(place)}
+    >
+      <GadgetFacts dealt={dealt} gadget={gadget}/>
+      <span class="socket" class.inviting={@hand.chosen is :die(_)}>
+        if @hand.placed[place] is some(die) {
+          <span class="sr-only">"waits "</span>
+          <DieFace
+            key={die}
+            face={@roll[die]}
+            on.pointerdown={@drag.begin(die, event.handle, on_handle: true)}
+          />
+        } else {
+          "wait"
+        }
+      </span>
+    </button>
+  }
+  <button
+    class="go"
+    disabled={@hand.plan() is none}
+    on.click={if @hand.plan() is some(plan) { session.seal(seat, plan) }}
+  >
+    <Icon name={icons.wifi}/>
+    if session.current.is_last_to_plan(seat) { "Everyone talk!" } else { "Lock in and pass it on" }
+  </button>
+  if @drag.is_lifted and @hand.chosen is :die(die) {
+    <div
+      class="carried"
+      aria-hidden="true"
+      style.left="{@drag.pointer.x}px"
+      style.top="{@drag.pointer.y}px"
+    >
+      <DieFace face={@roll[die]}/>
+    </div>
+  }
+}
+
+// A die can be dropped on a gadget's card, or on the gadget itself in the house.
+fn place_under(pointer: dragging.Point, seat: Seat) -> Place? {
+  for place in 0..gadgets_each {
+    for selector in ["#card-{place}", "#gadget-{seats.gadget_at(seat, place)}"] {
+      box = page.rect(selector) else continue
+      if 0.0 <= pointer.x - box.x <= box.width and 0.0 <= pointer.y - box.y <= box.height {
+        return place
+      }
+    }
+  }
+
+  none
+}
+
+fn prompt(dealt: Deal, seat: Seat, hand: Hand) -> Text {
+  match hand.chosen {
+    :die(die) => "Which gadget should wait {dealt.rolls[seat][die]}?"
+    :gadget(place) => "Pick a die for {words.the(dealt.house, seats.gadget_at(seat, place))}."
+    :nothing if hand.plan() is none => "Drag or tap a die onto each of your gadgets."
+    :nothing => "All set. The spare die sits this one out."
+  }
+}

@@ -1,0 +1,43 @@
+import test_tabs { BrowserTab, css, wait }
+import ../helpers { open_game, solo }
+
+with test_tabs
+
+// The dice are 3, 7, 7 and 9, and they take a moment to stop tumbling.
+fn rolled() -> BrowserTab {
+  tab = open_game(solo)
+  tab.click("Roll the dice")
+  wait(1s)
+  tab
+}
+
+fn waits(tab: BrowserTab) -> List<Text> { tab.texts(css(".socket text")) }
+
+test "dice can be dragged to a card, to the house, and from one card to another" {
+  tab = rolled()
+  tab.drag("Die showing 9", css("#card-0"))
+  tab.drag("Die showing 3", "Your phone")
+  expect waits(tab) == ["9", "3"]
+  tab.drag(css("#card-0 .die"), css("#card-2"))
+  expect waits(tab) == ["3", "9"] and tab.count(css("[aria-pressed=true].plain")) == 0
+}
+
+test "a die that's dropped anywhere else goes back" {
+  tab = rolled()
+  tab.click(css("#card-1"))
+  tab.drag("Die showing 9", "Nan’s TV")
+  expect waits(tab).is_empty() and tab.count(css(".carried")) == 0
+  expect tab.is_visible("Drag or tap a die onto each of your gadgets.")
+}
+
+test "a finger can drag a die, and an interrupted drag places nothing" {
+  tab = rolled()
+  for is_interrupted in [true, false] {
+    tab.finger_down("Die showing 3", 30.0, 30.0)
+    tab.finger_move(css("#card-1"), 100.0, 20.0)
+    expect tab.texts(css(".carried")) == ["3"]
+    if is_interrupted { tab.cancel_touch() } else { tab.finger_up() }
+    expect tab.count(css(".carried")) == 0
+    expect waits(tab) == if is_interrupted { [] } else { ["3"] }
+  }
+}
