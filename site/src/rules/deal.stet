@@ -84,6 +84,11 @@ fn write_messages(edit rng: Rng, home: House, round: Round) -> List<Message> {
   messages
 }
 
+// The other seats that rolled the same number as this die, and so might tie with it.
+pub fn Deal.also_rolled(self, seat: Seat, die: Die) -> List<Seat> {
+  seats.all_seats.filter(other => other != seat and @rolls[other].has(@rolls[seat][die]))
+}
+
 pub fn Deal.wait(self, plans: Plans, gadget: Gadget) -> Wait {
   seat = seats.owner(gadget)
   @rolls[seat][plans[seat].dice[seats.place_of(gadget)]]

@@ -1,8 +1,9 @@
 .tray { display: flex; flex-wrap: wrap; align-items: center; gap: 4px 14px }
 .dice { display: flex; gap: 4px }
-.prompt { flex: 1 1 150px; min-height: 2.6em; margin: 0; align-content: center; color: var(--faint); line-height: 1.3 }
+.prompt { flex: 1 1 150px; min-height: 3.9em; margin: 0; align-content: center; color: var(--faint); font-size: 13px; line-height: 1.3 }
 
 .rolled {
+  position: relative;
   width: 60px;
   height: 60px;
   padding: 0;
@@ -17,6 +18,10 @@
 .rolled:hover { translate: 0 -2px }
 .rolled.placed { opacity: 0.3 }
 .rolled[aria-pressed="true"] { translate: 0 -5px; opacity: 1; filter: drop-shadow(0 0 2px white) drop-shadow(0 0 8px var(--seat)) }
+
+/* A die wears a dot for each rival who rolled the same number. */
+.ties { position: absolute; top: 0; right: 0; display: flex }
+.ties i { width: 14px; height: 14px; margin-left: -3px; border: 2px solid var(--panel); border-radius: 50%; background: var(--seat) }
 
 .gadget-card {
   display: flex;

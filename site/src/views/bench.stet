@@ -51,6 +51,9 @@ pub view Bench(dealt: Deal, seat: Seat, edit hand: Hand, edit inspected: Gadget?
           on.click={@hand.tap_die(die)}
         >
           <DieFace face={@roll[die]}/>
+          <span class="ties">
+            for rival in dealt.also_rolled(seat, die) { <i class="seat-{rival}"></i> }
+          </span>
         </button>
       }
     </div>
@@ -118,9 +121,21 @@ fn place_under(pointer: dragging.Point, seat: Seat) -> Place? {
 
 fn prompt(dealt: Deal, seat: Seat, hand: Hand) -> Text {
   match hand.chosen {
-    :die(die) => "Which gadget should wait {dealt.rolls[seat][die]}?"
+    :die(die) => "Which gadget should wait {dealt.rolls[seat][die]}?{tie_warning(dealt, seat, die)}"
     :gadget(place) => "Pick a die for {words.the(dealt.house, seats.gadget_at(seat, place))}."
     :nothing if hand.plan() is none => "Drag or tap a die onto each of your gadgets."
+    :nothing if has_twins(dealt, seat, hand) =>
+      "Two of yours have the same wait, so they may well collide."
     :nothing => "All set. The spare die sits this one out."
   }
+}
+
+fn tie_warning(dealt: Deal, seat: Seat, die: Die) -> Text {
+  names = dealt.also_rolled(seat, die).map(rival => words.player(session.setup, rival))
+  if names.is_empty() { "" } else { " {words.listed(names)} rolled that too, and ties collide." }
+}
+
+fn has_twins(dealt: Deal, seat: Seat, hand: Hand) -> Bool {
+  waits = hand.placed.filter_map(placed => placed.map(die => dealt.rolls[seat][die]))
+  Set.of(waits).size < waits.size
 }

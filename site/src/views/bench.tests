@@ -1,5 +1,5 @@
 import test_tabs { BrowserTab, css, wait }
-import ../helpers { open_game, solo }
+import ../helpers { assign, open_game, solo }
 
 with test_tabs
 
@@ -40,4 +40,17 @@ test "a finger can drag a die, and an interrupted drag places nothing" {
     expect tab.count(css(".carried")) == 0
     expect waits(tab) == if is_interrupted { [] } else { ["3"] }
   }
+}
+
+test "you're warned of a number that a rival has too, or that you've used twice" {
+  tab = rolled()
+  expect tab.count(css(".ties i")) == 2 and tab.count(css("#die-1 .ties .seat-1")) == 1
+  tab.click(css("#die-1"))
+  expect tab.texts(css(".prompt"))
+    == ["Which gadget should wait 7? Nan rolled that too, and ties collide."]
+  tab.press("escape")
+  assign(tab, [0, 1, 2])
+  expect tab.texts(css(".prompt")) == ["Two of yours have the same wait, so they may well collide."]
+  assign(tab, [0, 3])
+  expect tab.texts(css(".prompt")) == ["All set. The spare die sits this one out."]
 }
