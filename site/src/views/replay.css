@@ -1,3 +1,6 @@
 .controls { display: flex; flex-wrap: wrap; align-items: center; gap: 6px 8px; margin-bottom: 4px }
 .controls button { min-width: 92px; border: 0; background: var(--raised) }
 .controls > :global(ul) { margin-inline-start: auto }
+
+.imagined { outline: 2px dashed var(--faint); outline-offset: -2px }
+.eyebrow { margin: 0; color: var(--faint); font-size: 13px; font-weight: 700 }

@@ -7,6 +7,7 @@ import ./commentary { Commentary }
 import ./live_map { LiveMap }
 import ./scoreboard { Scoreboard }
 import ./timeline { Legend, Timeline }
+import ./what_if { WhatIf }
 
 pub view Replay(aired: Broadcast) {
   // The slot under the playhead, and the furthest that it has been. The end is one past the last
@@ -15,7 +16,12 @@ pub view Replay(aired: Broadcast) {
   var seen = 0
   var is_playing = true
 
-  live end = aired.duration()
+  // Another way that the round could have gone. It's only watched, and never scores.
+  var imagined: Broadcast? = none
+
+  live shown = @imagined else aired
+  live end = @shown.duration()
+  live scored_until = if @imagined is none { @seen } else { aired.duration() }
 
   fn move_to(slot: Int) {
     @now = slot.clamp(0, @end)
@@ -32,19 +38,29 @@ pub view Replay(aired: Broadcast) {
     @is_playing = not @is_playing
   }
 
+  fn imagine(other: Broadcast) {
+    @imagined = other
+    (@now, @seen, @is_playing) = (0, 0, true)
+  }
+
+  fn stop_imagining() {
+    @imagined = none
+    (@now, @seen, @is_playing) = (aired.duration(), aired.duration(), false)
+  }
+
   task play {
     run while @is_playing
 
     while @now < @end {
-      await sleep(time_on(aired, @now))
+      await sleep(time_on(@shown, @now))
       move_to(@now + 1)
     }
 
     @is_playing = false
   }
 
-  <Scoreboard gains={seats.all_seats.map(seat => aired.score_before(seat, @seen))}/>
-  <LiveMap aired={aired} now={@now}/>
+  <Scoreboard gains={seats.all_seats.map(seat => aired.score_before(seat, @scored_until))}/>
+  <LiveMap aired={@shown} now={@now}/>
   <section class="wide-area panel" aria-label="Timeline">
     <div class="controls">
       <button class="small" autofocus on.click={play_or_pause()}>
@@ -61,13 +77,23 @@ pub view Replay(aired: Broadcast) {
       </button>
       <Legend/>
     </div>
-    <Timeline aired={aired} now={@now} seen={@seen} on.seek={seek(value)}/>
+    <Timeline aired={@shown} now={@now} seen={@seen} on.seek={seek(value)}/>
   </section>
-  <section class="side-area panel">
-    <Commentary aired={aired} seen={@seen} on.seek={seek(value)}/>
-    <button class="go" disabled={@seen < @end} on.click={session.advance()}>
-      if session.round == :movie_night { "See who won" } else { "Next round" }
-    </button>
+  <section class="side-area panel" class.imagined={@imagined is not none}>
+    if @imagined is not none { <p class="eyebrow">"What if… (this one doesn’t count)"</p> }
+    <Commentary aired={@shown} seen={@seen} on.seek={seek(value)}/>
+    if @imagined is not none {
+      <button class="go" on.click={stop_imagining()}>"Back to what happened"</button>
+    } else {
+      for seat, player in session.setup.players key seat {
+        if player == :person and @seen == @end {
+          <WhatIf aired={aired} seat={seat} on.watch={imagine(value)}/>
+        }
+      }
+      <button class="go" disabled={@seen < @end} on.click={session.advance()}>
+        if session.round == :movie_night { "See who won" } else { "Next round" }
+      </button>
+    }
   </section>
 }
 
