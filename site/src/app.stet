@@ -1,6 +1,7 @@
 import icons { Icon }
 import ./rules/broadcast { Broadcast }
 import ./session
+import ./sound
 import ./views/finale { Finale }
 import ./views/help { HelpDialog }
 import ./views/new_game { NewGameDialog }
@@ -18,6 +19,14 @@ view Page() {
       <h1><img src="/icon.svg" alt=""/>"Everyone Talks at Once"</h1>
       <RoundTrack/>
       <div class="tools">
+        <button
+          class="ghost small"
+          aria-label="Sound"
+          aria-pressed={sound.is_on}
+          on.click={sound.toggle()}
+        >
+          <Icon name={if sound.is_on { icons.volume_2 } else { icons.volume_x }}/>
+        </button>
         <button class="ghost small" on.click={@open = :help}>
           <Icon name={icons.circle_help}/><span>"How to play"</span>
         </button>

@@ -1,4 +1,4 @@
-import test_tabs { css, open_blank_tab, open_tab, role }
+import test_tabs { css, open_blank_tab, open_tab, wait }
 import ./helpers { assign, open_breakfast, open_game, solo }
 
 with test_tabs
@@ -81,4 +81,14 @@ test "the game goes on when the browser can't save it" {
   assign(tab, [1, 0, 3])
   tab.click("Everyone talk!")
   expect tab.is_visible("Skip to the end")
+}
+
+test "sound starts off, plays through a round, and is remembered" {
+  tab = open_breakfast()
+  expect tab.attribute("Sound", "aria-pressed") == "false"
+  tab.click("Sound")
+  wait(15s)
+  expect tab.is_visible("Replay")
+  tab.reload()
+  expect tab.attribute("Sound", "aria-pressed") == "true"
 }

@@ -3,6 +3,7 @@ import icons { Icon }
 import ../rules/broadcast { Broadcast }
 import ../rules/seats
 import ../session
+import ../sound
 import ./commentary { Commentary }
 import ./live_map { LiveMap }
 import ./scoreboard { Scoreboard }
@@ -54,6 +55,7 @@ pub view Replay(aired: Broadcast) {
     while @now < @end {
       await sleep(time_on(@shown, @now))
       move_to(@now + 1)
+      sound.play(@shown.talkers(@now))
     }
 
     @is_playing = false
