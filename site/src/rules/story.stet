@@ -23,11 +23,17 @@ pub fn entries(setup: Setup, aired: Broadcast) -> List<Entry> {
   told.sorted_by(entry => entry.slot)
 }
 
-// A round is named after its costliest crash.
+// A round is named after its costliest crash, unless one of them ruined the movie.
 pub fn headline(aired: Broadcast) -> Text {
-  worst =
-    aired.crashes().min_by(crash => -aired.cost(crash)) else return "Every message got through"
+  crashes = aired.crashes()
+  worst = crashes.first_where(crash => ruins_movie(aired, crash))
+    else crashes.min_by(crash => -aired.cost(crash))
+    else return "Every message got through"
   crash_title(aired, worst)
+}
+
+fn ruins_movie(aired: Broadcast, crash: Crash) -> Bool {
+  victim(aired, crash) is some(gadget) and aired.dealt.messages[gadget].topic == "the movie"
 }
 
 fn tell_delivery(aired: Broadcast, gadget: Gadget) -> Entry {

@@ -17,7 +17,7 @@ test "the story says how the toaster ruined the movie" {
   expect told[1].explanation
     == "Theo’s toaster couldn’t hear Nan’s TV through the brick, and cut in at slot 7."
   expect told[2].explanation == "Your car and Nan’s vacuum reached zero together, in slot 14."
-  expect headline(example()) == "The phone and the speaker ruined the tax return"
+  expect headline(example()) == "The toaster ruined the movie"
 }
 
 test "nobody is blamed for a message that was already lost" {

@@ -34,6 +34,8 @@ test "the timeline shows what every gadget did, and what it scored" {
   expect tab.texts(css(".results li"))
     == ["lost", "+3", "+2", "lost", "lost", "+3", "+1", "lost", "lost"]
 
+  expect tab.count(css(".wasted")) == 5
+
   // The overlaps are in slots 14, 15 and 20 of 23, counting from 0.
   expect tab.count(css(".jam")) == 3 and tab.count(css(".jam[x='60.870%']")) == 1
   expect tab.attribute(css("#lane-0 > svg:last-of-type"), "x") == "60.870%"

@@ -28,8 +28,8 @@ pub view Ripples(house: House, talker: Gadget) {
     <rect width="100%" height="100%" fill="white"/>
     <Shadows house={house} lamp={@spot}/>
   </mask>
+  <g class="shadows faint"><Shadows house={house} lamp={@spot}/></g>
   <g class="ripples seat-{seats.owner(talker)}" mask="url(#reach-{talker})">
-    <rect width="100%" height="100%"/>
     for ring in 0..4 {
       <circle cx={@spot.x} cy={@spot.y} r="600" style.animation-delay="{-500 * ring}ms"/>
     }

@@ -3,8 +3,8 @@
 /* These line up with ruler_height and lane_height. */
 ol { margin: 16px 0 0; padding: 0; list-style: none; font-size: 13px }
 ol li { --emblem: 21px; display: flex; align-items: center; gap: 7px; height: 25px; margin: 0 }
-.scored { color: var(--clear); animation: pop 0.3s }
-.spoiled { color: var(--crash); animation: pop 0.3s }
+.results .scored { color: var(--clear); animation: pop 0.3s }
+.results .spoiled { color: var(--crash); animation: pop 0.3s }
 
 .track { position: relative; container-type: inline-size; border-radius: 6px }
 .track > svg { display: block }
@@ -36,6 +36,7 @@ ol li { --emblem: 21px; display: flex; align-items: center; gap: 7px; height: 25
 .tick { display: none; fill: var(--seat) }
 .holding { fill: #6f78ab }
 .talking { fill: var(--seat) }
+.wasted .talking { fill-opacity: 0.25; stroke: var(--seat); stroke-opacity: 0.6 }
 .clashing { fill: var(--crash) }
 .bolt { fill: var(--ink) }
 
@@ -54,5 +55,6 @@ ol li { --emblem: 21px; display: flex; align-items: center; gap: 7px; height: 25
 .legend li { display: flex; align-items: center; gap: 6px; margin: 0 }
 .key.counting { color: var(--chalk) }
 .key.holding { width: 18px; height: 3px; background: #6f78ab }
-.key.talking, .key.clashing { width: 18px; height: 13px; border-radius: 3px; background: var(--chalk) }
+.key.talking, .key.clashing, .key.spoiled { width: 18px; height: 13px; border-radius: 3px; background: var(--chalk) }
 .key.clashing { background: var(--crash) }
+.key.spoiled { border: 1px solid var(--faint); background: #ffffff30 }

@@ -80,6 +80,7 @@ fn percent(aired: Broadcast, slots: F64) -> Text {
 view Lane(aired: Broadcast, gadget: Gadget, seen: Int) {
   <g
     class="lane seat-{seats.owner(gadget)}"
+    class.wasted={aired.activity(gadget, seen) == :lost}
     id="lane-{gadget}"
     transform="translate(0 {ruler_height + gadget * lane_height})"
   >
@@ -116,5 +117,6 @@ pub view Legend() {
     <li><span class="key holding"></span>"holding back"</li>
     <li><span class="key talking"></span>"talking"</li>
     <li><span class="key clashing"></span>"overlapping"</li>
+    <li><span class="key spoiled"></span>"spoiled"</li>
   </ul>
 }
