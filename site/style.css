@@ -40,6 +40,11 @@ dialog { --input: #666e9f; background: var(--panel); color: var(--chalk) }
 .panel h2 { margin: 0; font-size: 22px; font-weight: 800; line-height: 1.2 }
 .caption { min-height: 1.4em; margin: 0; color: var(--faint); text-align: center }
 
+/* The caption keeps its height as its words change, so that nothing moves under the pointer. */
+@media (max-width: 1240px) {
+  .caption { min-height: 2.6em; font-size: 13px; line-height: 1.3 }
+}
+
 /* The button that moves the game on. */
 button.go {
   flex: none;

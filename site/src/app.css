@@ -1,4 +1,4 @@
-.app { max-width: 1400px; min-height: 100dvh; margin: auto; padding: 0 20px 8px; background: var(--night) }
+.app { max-width: 1400px; min-height: 100dvh; margin: auto; padding: 0 20px 8px; overflow-x: clip; background: var(--night) }
 
 header { display: flex; flex-wrap: wrap; align-items: center; gap: 6px 24px; padding: 8px 0 }
 h1 { display: flex; align-items: center; gap: 6px; margin: 0; font-size: 19px; font-weight: 800 }

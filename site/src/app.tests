@@ -92,3 +92,22 @@ test "sound starts off, plays through a round, and is remembered" {
   tab.reload()
   expect tab.attribute("Sound", "aria-pressed") == "true"
 }
+
+test "planning and playback fit a phone, and playback starts with the house in view" {
+  tab = open_game(solo)
+  tab.resize(360, 600)
+  tab.click("Roll the dice")
+  assign(tab, [1, 0, 3])
+  expect not tab.overflows_horizontally(css("main"))
+  tab.click("Everyone talk!")
+  wait(1s)
+  expect tab.bounding_box(css(".house")).y >= 0.0
+  tab.click("Skip to the end")
+  expect not tab.overflows_horizontally(css("main"))
+}
+
+test "nothing breaks under random clicking" {
+  set_time_limit(2m)
+  open_game(solo).run_random_steps(60)
+  open_breakfast().run_random_steps(60)
+}

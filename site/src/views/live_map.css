@@ -11,6 +11,10 @@ text { fill: var(--ink); font-size: 15px; font-weight: 800; text-anchor: middle 
 .bubble text { fill: white; font-weight: 600 }
 .bubble.garbled { fill: #c8102e; animation: rattle 0.18s 4 }
 
+@media (max-width: 600px) {
+  .bubble { scale: 1.35 }
+}
+
 @keyframes rattle {
   25% { rotate: -4deg }
   75% { rotate: 4deg }

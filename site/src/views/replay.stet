@@ -49,6 +49,14 @@ pub view Replay(aired: Broadcast) {
     (@now, @seen, @is_playing) = (aired.duration(), aired.duration(), false)
   }
 
+  // On a phone, the button that led here was well below the house.
+  task show_house {
+    restart on @imagined is none
+
+    await next_draw()
+    Window.scroll_into_view("scores")
+  }
+
   task play {
     run while @is_playing
 

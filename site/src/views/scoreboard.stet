@@ -7,7 +7,7 @@ import ../session
 
 // `gains` has what each seat has scored so far in a round that's being played back.
 pub view Scoreboard(gains: [Int] = [0, 0, 0]) {
-  <dl class="scoreboard" aria-label="Scores">
+  <dl class="scoreboard" id="scores" aria-label="Scores">
     for seat in 0..seat_count {
       total = session.totals[seat] + gains[seat]
       <div class="seat-{seat}">
