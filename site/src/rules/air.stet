@@ -33,7 +33,7 @@ pub fn hears_talk(floor: FloorPlan, bursts: [Burst], listener: Gadget, slot: Int
 }
 
 // How many of the slots before `limit` had somebody talking whom the listener could hear.
-spec fn busy_slots(floor: FloorPlan, bursts: [Burst], listener: Gadget, limit: Int) -> Int {
+pub spec fn busy_slots(floor: FloorPlan, bursts: [Burst], listener: Gadget, limit: Int) -> Int {
   require bursts.size == gadget_count
   decreases limit
   claim result >= 0
@@ -56,6 +56,16 @@ pub fn schedule(floor: FloorPlan, senders: [Sender]) -> List<Burst> {
 
   // It starts straight after a quiet slot.
   claim every gadget, burst in result { not hears_talk(floor, result, gadget, burst.start - 1) }
+
+  // The lowest number is never held up, and a gadget that hears nobody isn't either.
+  claim every gadget, burst in result {
+    spec is_lowest = senders.all(other => other.wait >= senders[gadget].wait)
+    spec is_cut_off = every other in 0..gadget_count {
+      other == gadget or not floor.hears(gadget, other)
+    }
+
+    if is_lowest or is_cut_off { burst.start == senders[gadget].wait }
+  }
 
   // Nobody cuts in on a gadget that they can hear.
   claim every late in 0..gadget_count {

@@ -97,6 +97,15 @@ pub fn Deal.wait(self, plans: Plans, gadget: Gadget) -> Wait {
 pub fn Deal.play(self, plans: Plans) -> List<Burst> {
   claim result.size == gadget_count
 
+  // Each gadget sends its own message, after the die that its owner gave it and whatever it heard
+  // in this house.
+  claim every gadget, burst in result {
+    spec die = plans[gadget / gadgets_each].dice[gadget % gadgets_each]
+    spec held = air.busy_slots(@house.floor, result, gadget, burst.start)
+    burst.length == @messages[gadget].length
+      and burst.start == @rolls[gadget / gadgets_each][die] + held
+  }
+
   senders = List.filled_by(gadget_count, gadget => {
     Sender { wait: @wait(plans, gadget), length: @messages[gadget].length }
   })
@@ -106,6 +115,10 @@ pub fn Deal.play(self, plans: Plans) -> List<Burst> {
 
 pub fn score(bursts: [Burst], seat: Seat) -> Int {
   require bursts.size == gadget_count
+  claim result
+    == air.points(bursts, 3 * seat)
+      + air.points(bursts, 3 * seat + 1)
+      + air.points(bursts, 3 * seat + 2)
 
   var total = 0
   for place in 0..gadgets_each { total += air.points(bursts, seats.gadget_at(seat, place)) }
