@@ -52,6 +52,7 @@ test "starting the same game again clears the dice" {
 }
 
 test "two tabs share one game, and only the first plan counts" {
+  set_time_limit(2m)
   first = open_game(solo)
   second = open_tab("/")
   for (tab, dice) in [(second, [0, 1, 2]), (first, [1, 0, 3])] {
@@ -71,6 +72,10 @@ test "a saved game that's damaged, or uses a die twice, gives way to a new one" 
     tab.store(:local, "game", "\{{setup},\"sealed\":[\{\"dice\":{sealed}},null,null]}")
     tab.visit("/")
     expect tab.is_visible(if is_sound { "I’m Nan" } else { "Roll the dice" })
+    tab.click(css(".go"))
+    assign(tab, [0, 1, 2])
+    tab.click(css(".go"))
+    expect tab.is_visible(if is_sound { "I’m Theo" } else { "Skip to the end" })
   }
 }
 

@@ -106,3 +106,18 @@ fn seen_by_nan(robins_dice: [Int]) -> List<Text> {
 test "the next person sees the same page, whatever the first one chose" {
   expect seen_by_nan([0, 1, 2]) == seen_by_nan([3, 2, 0])
 }
+
+test "once both people have planned, each one's dice are played" {
+  tab = open_game(two_people)
+  tab.click("I’m Robin")
+  assign(tab, [1, 0, 3])
+  tab.click("Lock in and pass it on")
+  tab.reload()
+  tab.click("I’m Nan")
+  assign(tab, [3, 2, 0])
+  tab.click("Everyone talk!")
+  expect tab.texts(css(".token .die")) == ["7", "3", "9", "12", "8", "7", "6", "12", "10"]
+  tab.click("Skip to the end")
+  expect tab.texts(css(".scoreboard dt")) == ["Robin", "Nan", "Theo"]
+  expect tab.texts(css(".total")) == ["5", "3", "1"] and tab.count(css(".what-if")) == 2
+}

@@ -69,3 +69,6 @@ fn shadow(wall: Wall, lamp: Point) -> Text {
 fn far_behind(corner: Point, lamp: Point) -> Text {
   "{corner.x + 30 * (corner.x - lamp.x)},{corner.y + 30 * (corner.y - lamp.y)}"
 }
+
+expect shadow(Wall { runs: :down, at: 20, from: 10, to: 12 }, Point { x: 10, y: 10 })
+  == "20,10 20,12 320,72 320,10"
