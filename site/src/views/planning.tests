@@ -23,6 +23,7 @@ test "the cards show your dice, your messages and your blind spots" {
   expect tab.texts(css(".gadget-card .length")) == ["1 point", "3 points", "2 points"]
   expect tab.name_of(css("#card-0 .blind-spots"))
     == "can’t hear the phone, the vacuum or the printer"
+  expect [0, 1, 2].map(seat => tab.count(css("#card-1 .blind-spots .seat-{seat}"))) == [0, 0, 1]
 }
 
 test "pointing at a gadget shows who it can and can't hear" {

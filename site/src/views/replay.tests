@@ -84,3 +84,14 @@ test "a reload can't take back a plan, and a double click moves on by one round"
   tab.double_click("Next round")
   expect tab.texts(css(".rival.seat-1 .length")).sorted() == ["1 point", "2 points", "4 points"]
 }
+
+test "the lanes are labeled, and the ruler and the playhead line up with the slots" {
+  tab = open_breakfast()
+  tab.click("Skip to the end")
+  tab.type("Time slot", "15")
+  expect tab.texts(css(".names li"))
+    == ["Car", "Console", "Phone", "Doorbell", "Vacuum", "TV", "Speaker", "Printer", "Toaster"]
+  expect tab.texts(css(".ruler")) == ["1", "5", "10", "15", "20"]
+  expect tab.attribute(css(".ruler", text: "15"), "x") == "63.043%"
+  expect tab.attribute(css(".playhead"), "x") == "60.870%"
+}
