@@ -32,7 +32,7 @@ dialog { --input: #666e9f; background: var(--panel); color: var(--chalk) }
 }
 
 /* Every screen fills the same three areas of the page's grid. */
-.map-area { grid-area: map }
+.map-area { grid-area: map; align-content: center }
 .side-area { grid-area: side; display: flex; flex-direction: column; gap: 8px }
 .wide-area { grid-area: wide }
 

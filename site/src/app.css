@@ -12,6 +12,10 @@ main {
   gap: 10px 14px;
 }
 
+@media (max-width: 1160px) {
+  main { grid-template-columns: repeat(2, minmax(0, 1fr)) }
+}
+
 @media (max-width: 960px) {
   .app { padding-inline: 10px }
   main { display: flex; flex-direction: column }

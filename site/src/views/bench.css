@@ -53,7 +53,7 @@
 }
 
 .socket.inviting, [aria-pressed="true"] .socket { outline-color: var(--seat); color: var(--seat) }
-.gadget-card .socket:has(svg) { outline: none }
+.gadget-card .socket:has(.sr-only) { outline: none }
 .socket :global(svg) { animation: pop 0.25s }
 
 .carried { position: fixed; z-index: 1; width: 60px; translate: -50% -50%; rotate: -12deg; filter: drop-shadow(0 6px 6px rgb(0 0 0 / 0.5)); pointer-events: none }

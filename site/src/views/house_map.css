@@ -39,11 +39,6 @@
   stroke-linejoin: round;
 }
 
-/* On a low window, the plan shrinks to leave the timeline in view. */
-@media (min-width: 961px) {
-  .house { max-height: max(290px, 100dvh - 378px) }
-}
-
 /* On a phone the plan is under half its size, so the gadgets are drawn larger. */
 @media (max-width: 600px) {
   .piece { scale: 1.45 }

@@ -11,6 +11,11 @@ text { fill: var(--ink); font-size: 15px; font-weight: 800; text-anchor: middle 
 .bubble text { fill: white; font-weight: 600 }
 .bubble.garbled { fill: #c8102e; animation: rattle 0.18s 4 }
 
+/* In a low window, the house shrinks to leave the timeline in view. */
+@media (min-width: 961px) {
+  .map-area > :global(svg) { max-height: max(290px, 100dvh - 378px) }
+}
+
 @media (max-width: 600px) {
   .bubble { scale: 1.35 }
 }
