@@ -8,6 +8,7 @@ text { fill: var(--ink); font-size: 15px; font-weight: 800; text-anchor: middle 
 .mark { stroke: var(--ink); stroke-width: 3; stroke-linecap: round }
 
 .bubble { fill: var(--ink); animation: pop 0.2s }
+.bubble rect { stroke: white; stroke-width: 1.5 }
 .bubble text { fill: white; font-weight: 600 }
 .bubble.garbled { fill: #c8102e; animation: rattle 0.18s 4 }
 
