@@ -7,6 +7,9 @@ pub data Point { x: Coordinate, y: Coordinate }
 pub type Direction = across | down
 pub type Material = plaster | doorway | brick
 
+// Brick is drawn this far out on each side of its wall's line.
+pub const half_thickness = 7
+
 // A wall that runs across is at the height `at`, and one that runs down is that far from the left.
 pub data Wall {
   runs: Direction,
@@ -83,4 +86,27 @@ pub fn FloorPlan.hidden_from(self, listener: Gadget) -> List<Gadget> {
 // No gadget can hear another that can't hear it back.
 pub proof fn hearing_is_mutual(floor: FloorPlan, a: Gadget, b: Gadget) {
   claim floor.hears(a, b) == floor.hears(b, a)
+}
+
+// A point on a line between two others, which is `gone` parts of the way with `to_go` parts left.
+spec data Step { gone: Int, to_go: Int }
+
+// Whether that point is on the rectangle of a brick wall, including its edges and corners.
+spec fn is_on_brick(wall: Wall, a: Point, b: Point, step: Step) -> Bool {
+  parts = step.gone + step.to_go
+  x = a.x * step.to_go + b.x * step.gone
+  y = a.y * step.to_go + b.y * step.gone
+  (along, out) = if wall.runs == :across { (x, y) } else { (y, x) }
+  wall.material == :brick
+    and step.gone >= 0
+    and step.to_go >= 0
+    and parts > 0
+    and wall.from * parts <= along <= wall.to * parts
+    and (wall.at - half_thickness) * parts <= out <= (wall.at + half_thickness) * parts
+}
+
+// No gadget hears another along a line that has even one point on brick.
+pub proof fn nothing_is_heard_through_brick(floor: FloorPlan, a: Gadget, b: Gadget, step: Step) {
+  require floor.hears(a, b)
+  claim every wall in floor.walls { not is_on_brick(wall, floor.spots[a], floor.spots[b], step) }
 }

@@ -1,5 +1,5 @@
 // The floor plan, and the things that are drawn on it.
-import ../rules/floor_plan { Point, Wall }
+import ../rules/floor_plan { Point, Wall, half_thickness }
 import ../rules/house { House, Room }
 import ../rules/rooms { house_height, house_width }
 import ../rules/seats { Gadget }
@@ -96,9 +96,9 @@ view Brick(wall: Wall) {
   <rect
     class="brick"
     transform={placement(wall)}
-    y="-7"
+    y={-half_thickness}
     width={wall.length()}
-    height="14"
+    height={2 * half_thickness}
     fill="url(#bricks)"
   />
 }

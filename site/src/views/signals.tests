@@ -2,6 +2,7 @@ import test_tabs { BrowserTab, css }
 import ../helpers { open_game, solo }
 import ../rules/floor_plan { Vertex, rectangle, touches }
 import ../rules/game { Setup }
+import ../rules/house { HouseNumber }
 import ../rules/rooms
 
 with test_tabs
@@ -30,15 +31,63 @@ fn has_line(tab: BrowserTab, class: Str, a: Vertex, b: Vertex) -> Bool {
   tab.count(css(".{class}[x1='{a.x}'][y1='{a.y}'][x2='{b.x}'][y2='{b.y}']")) == 1
 }
 
-test "no green line touches brick, and every red one does" {
-  set_time_limit(2m)
-  tab = open_game(Setup { ..solo, number: each(279, 323, 7) })
+// For each gadget, the others that the brick on the page hides from it.
+fn hidden_by_drawing(tab: BrowserTab) -> List<List<Int>> {
   (bricks, spots) = (measured(tab, ".brick"), centers(tab))
-  for listener, spot in spots {
+  spots.map(
+    spot => List
+      .filled_by(9, i => i)
+      .filter(i => bricks.any(brick => touches(brick, spot, spots[i])))
+  )
+}
+
+fn shadows(tab: BrowserTab) -> List<List<Vertex>> {
+  List.filled_by(tab.count(css(".shadows polygon")), i => {
+    points = tab.attribute(css(".shadows polygon:nth-of-type({i + 1})"), "points") else ""
+    points.split(' ').list().map(pair => {
+      [some(x), some(y)] =
+        pair.split(',').list().map(n => n.to_int()) else panic("that isn't a point")
+      Vertex { x, y }
+    })
+  })
+}
+
+fn card_of(gadget: Int) -> Text {
+  if gadget < 3 {
+    "#card-{gadget}"
+  } else {
+    ".rival.seat-{gadget / 3} li:nth-of-type({gadget % 3 + 1})"
+  }
+}
+
+// No green line touches brick, and every red one does. The shadows, captions and cards say the
+// same.
+fn expect_plan_to_follow_brick(number: HouseNumber) {
+  tab = open_game(Setup { ..solo, number })
+  tab.click("Roll the dice")
+  (spots, names) = (centers(tab), tab.texts(css(".gadget-name")))
+  for listener, hidden in hidden_by_drawing(tab) {
     tab.hover(css("#gadget-{listener}"))
-    for other in spots.filter(other => other != spot) {
-      is_hidden = bricks.any(brick => touches(brick, spot, other))
-      expect has_line(tab, if is_hidden { "unheard" } else { "heard" }, spot, other)
+    (shaded, caption) = (shadows(tab), tab.texts(css(".caption"))[0])
+    card = tab.name_of(css("{card_of(listener)} .blind-spots"))
+    expect caption.ends_with(" {card}.")
+    expect tab.count(css("{card_of(listener)} .blind-spots .emblem")) == hidden.size
+    for talker, spot in spots {
+      if talker == listener { continue }
+      is_hidden = hidden.has(talker)
+      expect has_line(tab, if is_hidden { "unheard" } else { "heard" }, spots[listener], spot)
+      expect shaded.any(shadow => touches(shadow, spot, spot)) == is_hidden
+      expect card.contains("the {names[talker]}") == is_hidden
     }
   }
+}
+
+test "the plan follows the brick in houses where lines once ran through it" {
+  set_time_limit(2m)
+  expect_plan_to_follow_brick(each(279, 323, 7))
+}
+
+test "the plan follows the brick in any house" (number: HouseNumber) {
+  set_time_limit(2m)
+  expect_plan_to_follow_brick(number)
 }
