@@ -1,5 +1,6 @@
 import test_tabs { css, open_blank_tab, open_tab, wait }
 import ./helpers { assign, open_breakfast, open_game, solo }
+import ./rules/game { save_key }
 
 with test_tabs
 
@@ -69,7 +70,7 @@ test "a saved game that's damaged, or uses a die twice, gives way to a new one" 
   setup = `"setup":{"number":7,"players":["person","person","person"]},"earlier":[]`
   for (sealed, is_sound) in [("[0,1,2]", true), ("[0,0,2]", false), ("[0,1", false)] {
     tab = open_blank_tab(browser: sealed)
-    tab.store(:local, "game", "\{{setup},\"sealed\":[\{\"dice\":{sealed}},null,null]}")
+    tab.store(:local, save_key, "\{{setup},\"sealed\":[\{\"dice\":{sealed}},null,null]}")
     tab.visit("/")
     expect tab.is_visible(if is_sound { "I’m Nan" } else { "Roll the dice" })
     tab.click(css(".go"))

@@ -1,13 +1,13 @@
 import json
 import test_tabs { BrowserTab, css, open_blank_tab }
-import ./rules/game { Game, Setup }
+import ./rules/game { Game, Setup, save_key }
 
 pub const solo = Setup { number: 7, players: [:person, :computer(:dozy), :computer(:sharp)] }
 pub const two_people = Setup { number: 7, players: [:person, :person, :computer(:sharp)] }
 
 pub fn open_game(setup: Setup) -> BrowserTab {
   tab = open_blank_tab()
-  tab.store(:local, "game", json.encode(Game(setup)))
+  tab.store(:local, save_key, json.encode(Game(setup)))
   tab.visit("/")
   tab
 }

@@ -1,7 +1,7 @@
 // The game that's being played, which the browser keeps from one visit to the next.
 import storage
 import ./rules/deal { Deal, Plan }
-import ./rules/game { Game, Setup }
+import ./rules/game { Game, Setup, save_key }
 import ./rules/house { HouseNumber }
 import ./rules/seats { Seat }
 import ./rules/standings
@@ -12,7 +12,7 @@ var first_game =
 // This tells a game from a fresh start of the very same one.
 pub var games_started = 0
 
-live saved = storage.slot("game", @first_game)
+live saved = storage.slot(save_key, @first_game)
 
 pub live current = @saved.value
 pub live setup = @current.setup

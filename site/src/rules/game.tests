@@ -1,3 +1,4 @@
+import random
 import ./deal { all_plans }
 
 const solo = Setup { number: 7, players: [:person, :computer(:sharp), :computer(:dozy)] }
@@ -43,4 +44,22 @@ test "a game ends after five rounds, and reads back from JSON at every stage" {
   expect game.round() is none and game.turn() is none and game.revealed() is none
   expect game.earlier.map(plans => plans[0]) == all_plans[..5]
   expect json.try_decode<Game>(json.encode(game)) == game
+}
+
+// If this fails, games that people have saved would come back with other scores. Give `save_key` a
+// new name, and only then write the new checksum here.
+test "games that are saved under one name always score the same" {
+  var rng = random.new(1), checksum = 0
+  for number in 1..=400 {
+    home = house.generate(number)
+    for round in Round.all {
+      plans = [all_plans[rng.below(24)], all_plans[rng.below(24)], all_plans[rng.below(24)]]
+      bursts = Deal(home, round).play(plans)
+      for seat in 0..3 {
+        checksum = (checksum * 31 + deal.score(bursts, seat)) % 1_000_000_007
+      }
+    }
+  }
+
+  expect (save_key, checksum) == ("game", 22827594)
 }
