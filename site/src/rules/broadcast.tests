@@ -1,10 +1,10 @@
 import ./deal { Plan, Round }
-import ./house { HouseNumber }
+import ./house { HouseNumber, built_by_hand }
 
-// A breakfast in house 7 with chosen waits. Its first test shows how it goes.
+// A breakfast with chosen waits. Its first test shows how it goes.
 pub fn example() -> Broadcast {
   dealt = Deal {
-    ..Deal(house.generate(7), :breakfast),
+    ..Deal(built_by_hand(), :breakfast),
     rolls: [[7, 1, 9, 9], [12, 7, 2, 2], [11, 12, 3, 3]],
   }
 

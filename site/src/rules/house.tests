@@ -1,4 +1,20 @@
-import ./floor_plan { Wall }
+import ./floor_plan { Coordinate, Wall }
+
+// For rounds that were worked out on paper, which need only the gadgets and the brick.
+pub fn built_by_hand() -> House {
+  area = Area { left: 0, top: 0, right: 840, bottom: 480 }
+  gadgets: [(Device, Coordinate, Coordinate); 9] = [
+    (:car, 770, 180), (:console, 430, 60), (:phone, 740, 430),
+    (:doorbell, 580, 200), (:vacuum, 560, 460), (:tv, 70, 370),
+    (:speaker, 80, 50), (:printer, 410, 420), (:toaster, 170, 230),
+  ]
+  furnished = gadgets.map(((device, x, y)) => Room { area, device, gadget_spot: Point { x, y }, furniture_spot: area.center() })
+  assemble(7, furnished, [
+    Wall { runs: :across, at: 280, from: 0, to: 140, material: :brick },
+    Wall { runs: :across, at: 240, from: 300, to: 480, material: :brick },
+    Wall { runs: :across, at: 260, from: 640, to: 840, material: :brick },
+  ])
+}
 
 fn contains(area: Area, point: Point) -> Bool {
   area.left <= point.x <= area.right and area.top <= point.y <= area.bottom
