@@ -29,13 +29,17 @@ The brief left these details open, so they were decided here.
 
 - A gadget counts its die down by one in each slot in which it hears nobody, and then sends its whole
   message, once. Gadgets that reach zero together both talk.
-- Two gadgets hear each other unless the straight line between them touches a brick wall.
+- Two gadgets hear each other unless the straight line between their centers touches any part of a
+  brick wall as it's drawn, even an edge or a corner. A gadget holds back only for those that the
+  floor plan shows it can hear. No house has a green line so close to brick that it seems to touch.
 - A message scores its length if no other transmission shares any of its slots. It makes no
   difference whose that is, or where in the house.
 - In each round, every player has messages of the same three lengths. Every player's gadgets have
   five or six blind spots between them, and a tie for the most points is a shared win.
 - A house's number settles its rooms, its dice and the computers' plans. So friends can compare
   scores, and someone who plays a number twice knows what's coming.
+- A round that's been played never changes its score. If a new version of the page would score saved
+  games differently, they give way to a new game.
 
 ## What's proved
 
@@ -44,8 +48,8 @@ The brief left these details open, so they were decided here.
 - **Waiting.** A gadget starts after the die that its owner gave it, plus one slot for each in which
   it heard someone talking, and for no other reason. It never cuts in on a gadget that it can hear.
   The lowest die is never held up, and nor is a gadget that hears nobody.
-- **Hearing.** Two gadgets hear each other just when no wall of the floor plan blocks them, and that
-  goes both ways. Whether one wall blocks one line is only tested, against a second method.
+- **Hearing.** Two gadgets hear each other just when no point of the line between them is on a brick
+  wall's rectangle, and that goes both ways. That the page draws those rectangles is only tested.
 - **Secrecy.** A computer's plan is worked out from the game's setup and the round alone, before any
   person plans. Locking in a plan changes nobody else's, and can't be done twice. The game gives the
   plans out to be played only once all three are in.
@@ -58,6 +62,12 @@ The proofs are about calls that return. That a round always ends is only tested.
 - Everything that the page draws and says, including the timeline, the commentary, the totals, the
   awards and the what-if. Page tests read these back, and compare them with rounds that were worked
   out separately.
+- That the lines, shadows, captions and cards agree with the brick, as measured in a browser for a
+  few houses. Shadows and the room around green lines are also tested on a sample of all houses. The
+  browser's measurements leave out strokes, so that a brick's outline stays inside it was only seen
+  in pictures.
+- That saved games keep their scores. A test holds a checksum of 2,000 rounds, and fails if they
+  score differently, as a reminder to change `save_key`.
 - That the second person at a shared device is shown nothing of the first one's plan. Locked plans
   are in the browser's storage, so someone with the developer tools could look.
 - That a house's rooms fill it and can all be reached. Its fairness is checked each time that one is

@@ -38,7 +38,7 @@ test "a house that doesn't exist is refused, and Cancel keeps the game" {
   }
 
   tab.click("Cancel")
-  expect tab.texts(css(".total")) == ["5", "3", "1"]
+  expect tab.texts(css(".total")) == ["1", "0", "3"]
 }
 
 test "starting the same game again clears the dice" {
@@ -56,14 +56,14 @@ test "two tabs share one game, and only the first plan counts" {
   set_time_limit(2m)
   first = open_game(solo)
   second = open_tab("/")
-  for (tab, dice) in [(second, [0, 1, 2]), (first, [1, 0, 3])] {
+  for (tab, dice) in [(second, [0, 1, 2]), (first, [0, 3, 1])] {
     tab.click("Roll the dice")
     assign(tab, dice)
   }
 
   first.click("Everyone talk!")
   second.click("Skip to the end")
-  expect second.texts(css(".total")) == ["5", "3", "1"]
+  expect second.texts(css(".total")) == ["1", "0", "3"]
 }
 
 test "a saved game that's damaged, or uses a die twice, gives way to a new one" {
@@ -77,6 +77,23 @@ test "a saved game that's damaged, or uses a die twice, gives way to a new one" 
     assign(tab, [0, 1, 2])
     tab.click(css(".go"))
     expect tab.is_visible(if is_sound { "I’m Theo" } else { "Skip to the end" })
+  }
+}
+
+// These plans scored 5, 3 and 1 at breakfast, in what was house 7 when they were saved.
+test "a game that was saved under an earlier name gives way, and isn't scored again" {
+  setup = `"setup":{"number":7,"players":["person",{"computer":"dozy"},{"computer":"sharp"}]}`
+  breakfast = `[{"dice":[1,0,3]},{"dice":[3,2,0]},{"dice":[0,3,2]}]`
+  at_lunch = `"sealed":[null,{"dice":[1,3,0]},{"dice":[2,3,0]}]`
+  for progress in [
+    "\"earlier\":[],\"sealed\":{breakfast}",
+    "\"earlier\":[{breakfast}],{at_lunch}",
+  ] {
+    tab = open_blank_tab(browser: progress)
+    tab.store(:local, "game", "\{{setup},{progress}}")
+    tab.visit("/")
+    expect tab.texts(css("[aria-current=step]")) == ["Breakfast"]
+    expect tab.texts(css(".total")) == ["0", "0", "0"] and tab.is_visible("Roll the dice")
   }
 }
 

@@ -20,22 +20,22 @@ pub fn assign(tab: BrowserTab, dice: [Int]) {
   }
 }
 
-// Plays the first round of the solo game, in which the console waits 3, the car 7 and the phone 9.
+// Plays the first round of the solo game, in which the laptop waits 3, the toaster 7 and the car 9.
 // It goes like this, where a dot is a count, a dash is a hold, # is talk and X is an overlap.
 //
-//     car       ...---...----.X
-//     console   ...###
-//     phone     ...---....---.--.##
-//     doorbell  ...---...-....--.--.X
-//     vacuum    ...---....---.XX
-//     TV        ...---....###
-//     speaker   ...---...#
-//     printer   .........----.--.--.X##
-//     toaster   ...---...-....XX
+//     laptop        ...#
+//     car           ...-...--.---.-.##X
+//     toaster       ...-...--.XX
+//     baby monitor  ...-...--.X
+//     alarm clock   .......--.XX
+//     scale         ...-...--.XX#
+//     TV            ...-......---.#
+//     thermostat    .......--.---.-...X##
+//     washer        ...-...##
 pub fn open_breakfast() -> BrowserTab {
   tab = open_game(solo)
   tab.click("Roll the dice")
-  assign(tab, [1, 0, 3])
+  assign(tab, [0, 3, 1])
   tab.click("Everyone talk!")
   tab
 }
@@ -45,7 +45,7 @@ pub fn play_whole_game() -> BrowserTab {
   tab = open_game(solo)
   for round in 1..=5 {
     tab.click("Roll the dice")
-    assign(tab, [1, 0, 3])
+    assign(tab, [0, 3, 1])
     tab.click("Everyone talk!")
     tab.click("Skip to the end")
     tab.click(if round < 5 { "Next round" } else { "See who won" })

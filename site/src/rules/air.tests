@@ -37,6 +37,21 @@ test "gadgets that reach zero together collide, even though they can hear each o
   expect points(bursts, 0) == 0 and points(bursts, 2) == 0
 }
 
+test "the toaster holds back for the TV only if the line between them misses even a corner" {
+  wall = Wall { runs: :down, at: 50, from: 0, to: 60, material: :brick }
+  senders = [Sender { wait: 2, length: 4 }, Sender { wait: 3, length: 2 }]
+    + List.filled(7, Sender { wait: 12, length: 1 })
+
+  // From 90, the line just touches the corner at (58, 60).
+  for (tv_y, toaster_start, scores) in [(90, 3, [0, 0]), (91, 7, [4, 2])] {
+    pair = [Point { x: 28, y: tv_y }, Point { x: 88, y: 30 }]
+    floor = FloorPlan([wall], pair + List.filled_by(7, i => Point { x: 200 + i, y: 200 }))
+    bursts = schedule(floor, senders)
+    expect bursts[..2] == [Burst { start: 2, length: 4 }, Burst { start: toaster_start, length: 2 }]
+    expect [points(bursts, 0), points(bursts, 1)] == scores
+  }
+}
+
 // Acts the round out with a counter for each gadget, and returns who's talking in each slot.
 fn acted_out(floor: FloorPlan, senders: [Sender]) -> List<List<Int>> {
   var waits = senders.map(sender => Int(sender.wait))

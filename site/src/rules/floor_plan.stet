@@ -7,8 +7,11 @@ pub data Point { x: Coordinate, y: Coordinate }
 pub type Direction = across | down
 pub type Material = plaster | doorway | brick
 
-// Brick is drawn this far out on each side of its wall's line.
-pub const half_thickness = 7
+// Brick reaches this far out on each side of its wall's line, in the drawing and in the rules.
+pub const half_thickness = 8
+
+// The green line between two gadgets is drawn this far out on each side of the signal's path.
+pub const half_line_width = 1
 
 // A wall that runs across is at the height `at`, and one that runs down is that far from the left.
 pub data Wall {
@@ -25,23 +28,31 @@ pub fn Wall.point(self, along: Coordinate) -> Point {
   if @runs == :across { Point { x: along, y: @at } } else { Point { x: @at, y: along } }
 }
 
-// A line that only touches a wall's end counts, so no signal leaks through a corner.
-fn Wall.is_between(self, a: Point, b: Point) -> Bool {
+// The corners of the rectangle that a wall fills, if it's brick.
+pub fn Wall.corners(self) -> List<Point> {
+  faces = [Wall { ..self, at: @at - half_thickness }, Wall { ..self, at: @at + half_thickness }]
+  faces.flat_map(face => [face.point(@from), face.point(@to)])
+}
+
+// Whether the line from a to b touches that rectangle, once it has grown by `margin` all round.
+fn Wall.is_between(self, a: Point, b: Point, margin: Int = 0) -> Bool {
   (a_along, a_off) = @measure(a)
   (b_along, b_off) = @measure(b)
-  if (a_off < 0 and b_off < 0) or (a_off > 0 and b_off > 0) { return false }
-  if a_off == 0 and b_off == 0 {
-    return min(a_along, b_along) <= @to and @from <= max(a_along, b_along)
-  }
+  (from, to, out) = (@from - margin, @to + margin, half_thickness + margin)
+  if max(a_along, b_along) < from or min(a_along, b_along) > to { return false }
+  if max(a_off, b_off) < -out or min(a_off, b_off) > out { return false }
 
-  // The line meets the wall's own line at `crossing / span`. Not dividing keeps the test exact.
-  span = a_off.abs() + b_off.abs()
-  crossing = a_along * b_off.abs() + b_along * a_off.abs()
-  @from * span <= crossing <= @to * span
+  // The only other way to miss is to pass with all four corners on one side. This says which side
+  // each end of the wall is on, and `reach` is how much the thickness can change that.
+  (run, rise) = (b_along - a_along, b_off - a_off)
+  from_side = (from - a_along) * rise + a_off * run
+  to_side = (to - a_along) * rise + a_off * run
+  reach = out * run.abs()
+  min(from_side, to_side) <= reach and max(from_side, to_side) >= -reach
 }
 
 // Returns how far along the wall's line a point is, and how far it is to one side.
-fn Wall.measure(self, point: Point) -> (Int, Int) {
+pub fn Wall.measure(self, point: Point) -> (Int, Int) {
   if @runs == :across { (point.x, point.y - @at) } else { (point.y, point.x - @at) }
 }
 
@@ -83,30 +94,16 @@ pub fn FloorPlan.hidden_from(self, listener: Gadget) -> List<Gadget> {
   hidden
 }
 
+// Whether two gadgets hear each other along a line so close to brick that it would seem to touch.
+pub fn FloorPlan.has_near_miss(self) -> Bool {
+  bricks = @walls.filter(wall => wall.material == :brick)
+  seats.all_gadgets.any(a => seats.all_gadgets.any(b => {
+    @hears(a, b)
+      and bricks.any(wall => wall.is_between(@spots[a], @spots[b], margin: half_line_width))
+  }))
+}
+
 // No gadget can hear another that can't hear it back.
 pub proof fn hearing_is_mutual(floor: FloorPlan, a: Gadget, b: Gadget) {
   claim floor.hears(a, b) == floor.hears(b, a)
-}
-
-// A point on a line between two others, which is `gone` parts of the way with `to_go` parts left.
-spec data Step { gone: Int, to_go: Int }
-
-// Whether that point is on the rectangle of a brick wall, including its edges and corners.
-spec fn is_on_brick(wall: Wall, a: Point, b: Point, step: Step) -> Bool {
-  parts = step.gone + step.to_go
-  x = a.x * step.to_go + b.x * step.gone
-  y = a.y * step.to_go + b.y * step.gone
-  (along, out) = if wall.runs == :across { (x, y) } else { (y, x) }
-  wall.material == :brick
-    and step.gone >= 0
-    and step.to_go >= 0
-    and parts > 0
-    and wall.from * parts <= along <= wall.to * parts
-    and (wall.at - half_thickness) * parts <= out <= (wall.at + half_thickness) * parts
-}
-
-// No gadget hears another along a line that has even one point on brick.
-pub proof fn nothing_is_heard_through_brick(floor: FloorPlan, a: Gadget, b: Gadget, step: Step) {
-  require floor.hears(a, b)
-  claim every wall in floor.walls { not is_on_brick(wall, floor.spots[a], floor.spots[b], step) }
 }

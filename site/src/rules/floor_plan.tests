@@ -7,9 +7,14 @@ expect not brick.blocks(at(10, 40), at(40, 40))
 expect not Wall { ..brick, material: :plaster }.blocks(at(10, 40), at(90, 40))
 expect not Wall { ..brick, material: :doorway }.blocks(at(10, 40), at(90, 40))
 
-test "a signal passes the end of a wall, unless it touches it" {
-  expect brick.blocks(at(40, 50), at(60, 70))
-  expect not brick.blocks(at(40, 50), at(60, 71))
+test "a signal passes a corner of a wall, unless it touches it" {
+  expect brick.blocks(at(48, 70), at(68, 50))
+  expect not brick.blocks(at(48, 71), at(68, 50))
+}
+
+test "a signal passes along a wall or across its end, unless it touches the edge" {
+  expect brick.blocks(at(42, 0), at(42, 90)) and not brick.blocks(at(41, 0), at(41, 90))
+  expect brick.blocks(at(0, 60), at(90, 60)) and not brick.blocks(at(0, 61), at(90, 61))
 }
 
 // Unlike a Point, this may be far outside the house.
@@ -44,18 +49,25 @@ pub fn touches(polygon: [Vertex], a: Vertex, b: Vertex) -> Bool {
   edges.any(((c, d)) => segments_meet(a, b, c, d)) or crossed % 2 == 1
 }
 
-fn meets_wall(wall: Wall, a: Point, b: Point) -> Bool {
-  touches([vertex(wall.point(wall.from)), vertex(wall.point(wall.to))], vertex(a), vertex(b))
+pub fn meets_wall(wall: Wall, a: Point, b: Point, margin: Int = 0) -> Bool {
+  (from, to) = (wall.from - margin, wall.to + margin)
+  (near, far) = (wall.at - 8 - margin, wall.at + 8 + margin)
+  drawn = if wall.runs == :across {
+    rectangle(from, near, to, far)
+  } else {
+    rectangle(near, from, far, to)
+  }
+
+  touches(drawn, vertex(a), vertex(b))
 }
 
+// The grid has points on the wall's edges and corners, inside it, and all round it.
 test "brick blocks just the lines that meet it, for every line on a small grid" {
+  grid = List.filled_by(81, i => at(4 * (i / 9), 4 * (i % 9)))
   for runs in Direction.all {
-    wall = Wall { runs, at: 3, from: 2, to: 4, material: :brick }
-    for first in 0..49 {
-      for second in 0..49 {
-        (a, b) = (at(first / 7, first % 7), at(second / 7, second % 7))
-        expect wall.blocks(a, b) == meets_wall(wall, a, b)
-      }
+    wall = Wall { runs, at: 16, from: 12, to: 20, material: :brick }
+    for a in grid {
+      for b in grid { expect wall.blocks(a, b) == meets_wall(wall, a, b) }
     }
   }
 }

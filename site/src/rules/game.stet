@@ -23,7 +23,7 @@ pub Game is Json
 
 // The name that the browser keeps a game under. A game's scores are worked out afresh from its
 // plans, so any change to the houses, the dice or the rules needs a new name here.
-pub const save_key = "game"
+pub const save_key = "game-2"
 
 // A computer's plan depends on the setup and the round, and on nothing that a person has chosen.
 fn opening_plans(setup: Setup, round: Round) -> [Plan?; seat_count] {

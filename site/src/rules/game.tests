@@ -61,5 +61,5 @@ test "games that are saved under one name always score the same" {
     }
   }
 
-  expect (save_key, checksum) == ("game", 22827594)
+  expect (checksum, save_key) == (621499679, "game-2")
 }

@@ -32,7 +32,7 @@ pub fn generate(number: HouseNumber) -> House {
   var rng = random.stream(number, 0)
   loop {
     var house = furnish(edit rng, number)
-    if not house.has_good_blind_spots() { continue }
+    if not house.has_good_blind_spots() or house.floor.has_near_miss() { continue }
 
     // Such houses are rare, so it's worth trying several ways to share out the gadgets.
     for _ in 0..20 {

@@ -1,4 +1,4 @@
-import ./floor_plan { Coordinate, Wall }
+import ./floor_plan { Coordinate, Wall, meets_wall }
 
 // For rounds that were worked out on paper, which need only the gadgets and the brick.
 pub fn built_by_hand() -> House {
@@ -8,7 +8,13 @@ pub fn built_by_hand() -> House {
     (:doorbell, 580, 200), (:vacuum, 560, 460), (:tv, 70, 370),
     (:speaker, 80, 50), (:printer, 410, 420), (:toaster, 170, 230),
   ]
-  furnished = gadgets.map(((device, x, y)) => Room { area, device, gadget_spot: Point { x, y }, furniture_spot: area.center() })
+  furnished = gadgets.map(((device, x, y)) => Room {
+    area,
+    device,
+    gadget_spot: Point { x, y },
+    furniture_spot: area.center(),
+  })
+
   assemble(7, furnished, [
     Wall { runs: :across, at: 280, from: 0, to: 140, material: :brick },
     Wall { runs: :across, at: 240, from: 300, to: 480, material: :brick },
@@ -66,4 +72,15 @@ test "each player has five or six blind spots" (number: HouseNumber) {
 
   expect blind_spots.all(count => count is 5 | 6)
   expect not house.floor.hears(house.find(:tv), house.find(:toaster))
+}
+
+test "a green line, which is two units wide, is drawn clear of all brick" (number: HouseNumber) {
+  floor = generate(number).floor
+  for wall in floor.walls.filter(wall => wall.material == :brick) {
+    for listener, a in floor.spots {
+      for talker, b in floor.spots {
+        expect not (floor.hears(listener, talker) and meets_wall(wall, a, b, margin: 1))
+      }
+    }
+  }
 }

@@ -16,7 +16,7 @@ fn waits(tab: BrowserTab) -> List<Text> { tab.texts(css(".socket text")) }
 test "dice can be dragged to a card, to the house, and from one card to another" {
   tab = rolled()
   tab.drag("Die showing 9", css("#card-0"))
-  tab.drag("Die showing 3", "Your phone")
+  tab.drag("Die showing 3", "Your toaster")
   expect waits(tab) == ["9", "3"]
   tab.drag(css("#card-0 .die"), css("#card-2"))
   expect waits(tab) == ["3", "9"] and tab.count(css("[aria-pressed=true].plain")) == 0
@@ -25,7 +25,7 @@ test "dice can be dragged to a card, to the house, and from one card to another"
 test "a die that's dropped anywhere else goes back" {
   tab = rolled()
   tab.click(css("#card-1"))
-  tab.drag("Die showing 9", "Nan’s TV")
+  tab.drag("Die showing 9", "Theo’s TV")
   expect waits(tab).is_empty() and tab.count(css(".carried")) == 0
   expect tab.is_visible("Drag or tap a die onto each of your gadgets.")
 }

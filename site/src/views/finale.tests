@@ -7,21 +7,24 @@ with test_tabs
 test "a whole game ends with the right winner, scores and awards" {
   set_time_limit(2m)
   tab = play_whole_game()
-  expect tab.texts(css(".verdict")) == ["Nan wins!"]
-  expect tab.texts(css(".total")) == ["14", "16", "12"]
-  expect tab.texts(css("td.seat-0")) == ["5", "2", "7", "0", "0"]
-  expect tab.texts(css("td.seat-1")) == ["3", "0", "0", "5", "8"]
-  expect tab.texts(css("td.seat-2")) == ["1", "2", "3", "2", "4"]
-  expect tab.has_text(css("tbody tr:first-child"), "The car and the toaster ruined the dust census")
-  expect tab.texts(css(".status-badge text")) == ["+7", "+7", "+7", "+9", "+5", "+5", "+2"]
+  expect tab.texts(css(".verdict")) == ["Theo wins!"]
+  expect tab.texts(css(".total")) == ["8", "14", "16"]
+  expect tab.texts(css("td.seat-0")) == ["1", "1", "0", "0", "6"]
+  expect tab.texts(css("td.seat-1")) == ["0", "3", "3", "2", "6"]
+  expect tab.texts(css("td.seat-2")) == ["3", "3", "5", "5", "0"]
+  expect tab.has_text(
+    css("tbody tr:first-child"),
+    "The toaster, the baby monitor and the alarm clock ruined the diet plan",
+  )
+  expect tab.texts(css(".status-badge text")) == ["+2", "+6", "+4", "+10", "+1", "+6", "+9"]
   expect tab.texts(css(".awards li")) == [
-    "Star of the house Nan’s TV delivered 9 points.",
-    "Biggest menace Your car talked over 34 points.",
-    "Most patient Your phone held back for 56 slots.",
+    "Star of the house Nan’s scale delivered 10 points.",
+    "Biggest menace Nan’s alarm clock talked over 21 points.",
+    "Most patient Nan’s scale held back for 65 slots.",
   ]
 
   tab.reload()
-  expect tab.is_visible("Nan wins!")
+  expect tab.is_visible("Theo wins!")
   tab.click("Play again in a new house")
   expect tab.texts(css(".total")) == ["0", "0", "0"] and tab.is_visible("Roll the dice")
 }

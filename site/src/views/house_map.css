@@ -20,7 +20,7 @@
 .outer-wall { fill: none; stroke: #3b3350; stroke-width: 8 }
 .plaster { stroke: #968a85; stroke-width: 3.5; stroke-linecap: round }
 .threshold { stroke: #968a85; stroke-dasharray: 2 4 }
-.brick { stroke: #6e2410; stroke-width: 1.5 }
+.brick-outline { fill: none; stroke: #6e2410 }
 .clay { fill: var(--brick) }
 .mortar { fill: none; stroke: #f6cdb2; stroke-width: 1.2 }
 

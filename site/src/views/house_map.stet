@@ -92,6 +92,7 @@ view Plaster(wall: Wall) {
   </g>
 }
 
+// The outline is drawn inside the wall, so that all that looks like brick blocks the signal.
 view Brick(wall: Wall) {
   <rect
     class="brick"
@@ -100,6 +101,15 @@ view Brick(wall: Wall) {
     width={wall.length()}
     height={2 * half_thickness}
     fill="url(#bricks)"
+  />
+  <rect
+    class="brick-outline"
+    transform={placement(wall)}
+    x="1"
+    y={1 - half_thickness}
+    width={wall.length() - 2}
+    height={2 * half_thickness - 2}
+    stroke-width="2"
   />
 }
 

@@ -26,8 +26,8 @@ test "the gadgets and the brick are drawn where the rules have them" {
 test "the broken line runs from the toaster to the TV that it can't hear" {
   tab = open_game(solo)
   floor = house.generate(solo.number).floor
-  tab.hover("Theo’s toaster")
+  tab.hover("Your toaster")
   expect tab.count(css(".shadows polygon")) == tab.count(css(".brick"))
-  expect tab.attribute(css(".unheard"), "x2") == "{floor.spots[5].x}"
-  expect tab.attribute(css(".unheard"), "y1") == "{floor.spots[8].y}"
+  expect tab.attribute(css(".unheard"), "x2") == "{floor.spots[6].x}"
+  expect tab.attribute(css(".unheard"), "y1") == "{floor.spots[2].y}"
 }

@@ -3,7 +3,7 @@ import ../helpers { assign, open_game, solo, two_people }
 
 with test_tabs
 
-// At breakfast in house 7, you have the car, the console and the phone, and roll 3, 7, 7 and 9.
+// At breakfast in house 7, you have the laptop, the car and the toaster, and roll 3, 7, 7 and 9.
 fn rolled() -> BrowserTab {
   tab = open_game(solo)
   tab.click("Roll the dice")
@@ -15,23 +15,20 @@ fn waits(tab: BrowserTab) -> List<Text> { tab.texts(css(".socket text")) }
 test "the cards show your dice, your messages and your blind spots" {
   tab = rolled()
   expect tab.texts(css(".rolled")) == ["3", "7", "7", "9"]
-  expect tab.texts(css(".gadget-card .topic")) == [
-    "Car sends the tire warning",
-    "Console sends the day-one patch",
-    "Phone sends the group chat",
-  ]
+  expect tab.texts(css(".gadget-card .topic"))
+    == ["Laptop sends the sick note", "Car sends the map update", "Toaster sends the crumb report"]
   expect tab.texts(css(".gadget-card .length")) == ["1 point", "3 points", "2 points"]
-  expect tab.name_of(css("#card-0 .blind-spots"))
-    == "can’t hear the phone, the vacuum or the printer"
-  expect [0, 1, 2].map(seat => tab.count(css("#card-1 .blind-spots .seat-{seat}"))) == [0, 0, 1]
+  expect tab.name_of(css("#card-1 .blind-spots"))
+    == "can’t hear the baby monitor, the alarm clock or the thermostat"
+  expect [0, 1, 2].map(seat => tab.count(css("#card-1 .blind-spots .seat-{seat}"))) == [0, 2, 1]
 }
 
 test "pointing at a gadget shows who it can and can't hear" {
   tab = open_game(solo)
   expect tab.count(css(".token")) == 9 and tab.count(css(".unheard")) == 0
-  tab.hover("Theo’s toaster")
+  tab.hover("Your toaster")
   expect tab.count(css(".unheard")) == 1 and tab.count(css(".heard")) == 7
-  expect tab.texts(css(".caption")) == ["Theo’s toaster can’t hear the TV."]
+  expect tab.texts(css(".caption")) == ["Your toaster can’t hear the TV."]
   tab.hover(css("h1"))
   expect tab.count(css(".unheard")) == 0
 }
@@ -40,8 +37,8 @@ test "you can't go on until every gadget has a die" {
   tab = rolled()
   assign(tab, [3, 0])
   expect waits(tab) == ["9", "3"] and tab.is_disabled("Everyone talk!")
-  tab.click("Your phone")
-  expect tab.is_visible("Pick a die for the phone.")
+  tab.click("Your toaster")
+  expect tab.is_visible("Pick a die for the toaster.")
   tab.click(css("#die-1"))
   expect waits(tab) == ["9", "3", "7"] and tab.is_enabled("Everyone talk!")
   expect tab.texts(css(".token .die")) == ["9", "3", "7"]
@@ -51,10 +48,10 @@ test "you can't go on until every gadget has a die" {
 
 test "a die can't go on a rival's gadget, or on yours before it's rolled" {
   tab = open_game(solo)
-  tab.click("Your car")
+  tab.click("Your laptop")
   tab.click("Roll the dice")
   tab.click("Die showing 9")
-  tab.click("Nan’s TV")
+  tab.click("Theo’s TV")
   expect waits(tab).is_empty() and tab.is_visible("Which gadget should wait 9?")
 }
 
@@ -66,7 +63,7 @@ test "the keys work too, and Escape lets go of a die" {
   tab.press("escape")
   expect not tab.is_visible("Which gadget should wait 3?")
   tab.press("enter")
-  tab.press_in("Your console", "space")
+  tab.press_in("Your car", "space")
   expect tab.texts(css("#card-1 .socket text")) == ["3"]
 }
 
@@ -117,8 +114,8 @@ test "once both people have planned, each one's dice are played" {
   tab.click("I’m Nan")
   assign(tab, [3, 2, 0])
   tab.click("Everyone talk!")
-  expect tab.texts(css(".token .die")) == ["7", "3", "9", "12", "8", "7", "6", "12", "10"]
+  expect tab.texts(css(".token .die")) == ["7", "3", "9", "12", "8", "7", "10", "12", "6"]
   tab.click("Skip to the end")
   expect tab.texts(css(".scoreboard dt")) == ["Robin", "Nan", "Theo"]
-  expect tab.texts(css(".total")) == ["5", "3", "1"] and tab.count(css(".what-if")) == 2
+  expect tab.texts(css(".total")) == ["4", "2", "3"] and tab.count(css(".what-if")) == 2
 }

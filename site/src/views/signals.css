@@ -1,6 +1,6 @@
 .shadows { fill: #1b1440; opacity: 0.45 }
 .shadows.faint { opacity: 0.3 }
-.heard { stroke: #2b8a4b; stroke-width: 2; opacity: 0.55 }
+.heard { stroke: #2b8a4b; opacity: 0.55 }
 .unheard { stroke: #e11d35; stroke-width: 3; stroke-dasharray: 2 7; stroke-linecap: round }
 
 .ripples circle {

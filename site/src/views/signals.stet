@@ -1,5 +1,5 @@
 // Draws signals on the floor plan, and the shadows that brick casts in them.
-import ../rules/floor_plan { Point, Wall }
+import ../rules/floor_plan { Point, Wall, half_line_width }
 import ../rules/house { House }
 import ../rules/seats { Gadget }
 
@@ -16,6 +16,7 @@ pub view Earshot(house: House, listener: Gadget) {
       y1={@spot.y}
       x2={other.x}
       y2={other.y}
+      stroke-width={2 * half_line_width}
     />
   }
 }
@@ -60,15 +61,30 @@ view Shadows(house: House, lamp: Point) {
   }
 }
 
-// The shadow's far edge is well outside the house, where it's clipped.
+// A shadow starts at the two corners that are outermost as the lamp sees them. Its far edge is well
+// outside the house, where it's clipped.
 fn shadow(wall: Wall, lamp: Point) -> Text {
-  (a, b) = (wall.point(wall.from), wall.point(wall.to))
+  corners = wall.corners()
+  var a = corners[0], b = corners[0]
+  for corner in corners {
+    if is_clockwise(lamp, corner, a) { a = corner }
+    if is_clockwise(lamp, b, corner) { b = corner }
+  }
+
   "{a.x},{a.y} {b.x},{b.y} {far_behind(b, lamp)} {far_behind(a, lamp)}"
+}
+
+fn is_clockwise(lamp: Point, from: Point, to: Point) -> Bool {
+  (from.x - lamp.x) * (to.y - lamp.y) > (from.y - lamp.y) * (to.x - lamp.x)
 }
 
 fn far_behind(corner: Point, lamp: Point) -> Text {
   "{corner.x + 30 * (corner.x - lamp.x)},{corner.y + 30 * (corner.y - lamp.y)}"
 }
 
-expect shadow(Wall { runs: :down, at: 20, from: 10, to: 12 }, Point { x: 10, y: 10 })
-  == "20,10 20,12 320,72 320,10"
+expect shadow(Wall { runs: :down, at: 28, from: 10, to: 12 }, Point { x: 10, y: 11 })
+  == "20,10 20,12 320,42 320,-20"
+
+// Seen end on, a wall is as wide as it's thick.
+expect shadow(Wall { runs: :across, at: 50, from: 20, to: 90 }, Point { x: 10, y: 50 })
+  == "20,42 20,58 320,298 320,-198"

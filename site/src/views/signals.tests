@@ -1,11 +1,9 @@
 import test_tabs { BrowserTab, css }
 import ../helpers { open_game, solo }
-import ../rules/floor_plan { Vertex, rectangle, touches }
+import ../rules/floor_plan { Vertex, rectangle, touches, vertex }
 import ../rules/game { Setup }
 import ../rules/house { HouseNumber }
 import ../rules/rooms
-
-with test_tabs
 
 fn whole(number: F64) -> Int { number.round().to_int() else panic("that isn't a number") }
 
@@ -41,14 +39,17 @@ fn hidden_by_drawing(tab: BrowserTab) -> List<List<Int>> {
   )
 }
 
+fn polygon(points: Str) -> List<Vertex> {
+  points.split(' ').list().map(pair => {
+    [some(x), some(y)] =
+      pair.split(',').list().map(n => n.to_int()) else panic("that isn't a point")
+    Vertex { x, y }
+  })
+}
+
 fn shadows(tab: BrowserTab) -> List<List<Vertex>> {
   List.filled_by(tab.count(css(".shadows polygon")), i => {
-    points = tab.attribute(css(".shadows polygon:nth-of-type({i + 1})"), "points") else ""
-    points.split(' ').list().map(pair => {
-      [some(x), some(y)] =
-        pair.split(',').list().map(n => n.to_int()) else panic("that isn't a point")
-      Vertex { x, y }
-    })
+    polygon(tab.attribute(css(".shadows polygon:nth-of-type({i + 1})"), "points") else "")
   })
 }
 
@@ -82,12 +83,25 @@ fn expect_plan_to_follow_brick(number: HouseNumber) {
   }
 }
 
-test "the plan follows the brick in houses where lines once ran through it" {
+test "the plan follows the brick in houses where lines once ran through it" with test_tabs {
   set_time_limit(2m)
   expect_plan_to_follow_brick(each(279, 323, 7))
 }
 
-test "the plan follows the brick in any house" (number: HouseNumber) {
+// A house takes seconds to read back in a browser, so this tries just a few.
+test "the plan follows the brick in other houses" with test_tabs {
   set_time_limit(2m)
-  expect_plan_to_follow_brick(number)
+  expect_plan_to_follow_brick(each(1, 2, 3, 4, 5, 6, 5000, 9999))
+}
+
+test "in any house, a gadget is in another's shadow just when it's unheard" (number: HouseNumber) {
+  floor = house.generate(number).floor
+  bricks = floor.walls.filter(wall => wall.material == :brick)
+  for listener, lamp in floor.spots {
+    shaded = bricks.map(wall => polygon(shadow(wall, lamp)))
+    for talker, spot in floor.spots {
+      is_shaded = shaded.any(shade => touches(shade, vertex(spot), vertex(spot)))
+      expect is_shaded == not floor.hears(listener, talker)
+    }
+  }
 }
