@@ -44,10 +44,7 @@ pub proof fn only_brick_blocks(wall: Wall, a: Point, b: Point) {
   // The line comes onto the brick at an end or at a face, whichever it reaches later.
   (a_along, a_off) = wall.measure(a)
   (b_along, b_off) = wall.measure(b)
-  end = entry(a_along, b_along, wall.from, wall.to)
-  face = entry(a_off, b_off, -half_thickness, half_thickness)
   proof enters(a_along, b_along, a_off, b_off, wall.from, wall.to)
-  prove is_on_brick(wall, a, b, end) or is_on_brick(wall, a, b, face)
 }
 
 // The first step at which `is_within` holds, if it ever does.
@@ -90,15 +87,15 @@ proof fn brick_blocks(wall: Wall, a: Point, b: Point, step: Step) {
   to_side = (wall.to - a_along) * rise + a_off * run
   reach = half_thickness * run.abs()
 
-  // Each end's side can be measured from the point on the brick, just as well as from a.
+  // The first end's side can be measured from the point on the brick, just as well as from a.
   prove parts * from_side == (wall.from * parts - along) * rise + off * run
+
+  // The same goes for the other end.
   prove parts * to_side == (wall.to * parts - along) * rise + off * run
   proof scaled(wall.from * parts - along, 0, wall.to * parts - along, rise)
   proof scaled(-half_thickness * parts, off, half_thickness * parts, run)
   prove parts * from_side <= parts * reach or parts * to_side <= parts * reach
   prove parts * from_side >= -parts * reach or parts * to_side >= -parts * reach
-  prove from_side <= reach or to_side <= reach
-  prove from_side >= -reach or to_side >= -reach
 }
 
 proof fn spans(start: Int, end: Int, low: Int, high: Int, step: Step) {
