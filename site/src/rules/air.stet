@@ -5,6 +5,9 @@ import ./seats { Gadget, gadget_count }
 
 pub const die_sides = 12
 
+// At worst, a gadget has the highest die and waits for all the others, and every message is 6 long.
+pub const longest_round = 66
+
 pub type Wait = Int where 1 <= it <= die_sides
 pub type Length = Int where 1 <= it <= 6
 
@@ -46,6 +49,8 @@ pub spec fn busy_slots(floor: FloorPlan, bursts: [Burst], listener: Gadget, limi
 // Each gadget counts down its wait, pausing while it hears talk, and then sends its whole message.
 pub fn schedule(floor: FloorPlan, senders: [Sender]) -> List<Burst> {
   require senders.size == gadget_count
+  claim terminates
+  claim never panics
   claim result.size == gadget_count
   claim every gadget, burst in result { burst.length == senders[gadget].length }
 
@@ -76,14 +81,29 @@ pub fn schedule(floor: FloorPlan, senders: [Sender]) -> List<Burst> {
     }
   }
 
+  // Nobody is kept waiting for longer than it takes all the others to talk.
+  claim every gadget, burst in result {
+    burst.end() <= senders[gadget].wait + senders.sum(sender => Int(sender.length))
+  }
+
+  claim every burst in result { burst.end() <= longest_round }
+
   var bursts = senders.map(sender => Burst { start: sender.wait, length: sender.length })
   var slot = 0
   while bursts.any(burst => burst.start > slot) {
+    // In each slot, either somebody talks or all who are waiting count down.
+    decreases slots_to_go(bursts, slot)
     invariant bursts.size == gadget_count and every gadget, burst in bursts {
       burst.start
         == senders[gadget].wait + busy_slots(floor, bursts, gadget, min(slot, burst.start))
     }
 
+    invariant every gadget, burst in bursts {
+      burst.length == senders[gadget].length
+        and burst.start - senders[gadget].wait + sent(burst, slot) <= all_sent(bursts, slot)
+    }
+
+    prove all_sent(bursts, slot) <= longest_round - die_sides
     spec before = bursts
     bursts = hold_back(floor, bursts, slot)
     prove every gadget in 0..gadget_count {
@@ -102,6 +122,8 @@ pub fn schedule(floor: FloorPlan, senders: [Sender]) -> List<Burst> {
 // Puts off, by one slot, each burst that's still to come and whose gadget hears talk in this slot.
 fn hold_back(floor: FloorPlan, bursts: [Burst], slot: Int) -> List<Burst> {
   require bursts.size == gadget_count
+  proved require every burst in bursts { burst.start <= longest_round }
+  claim never panics
 
   List.filled_by(gadget_count, gadget => {
     burst = bursts[gadget]
@@ -109,6 +131,16 @@ fn hold_back(floor: FloorPlan, bursts: [Burst], slot: Int) -> List<Burst> {
     if is_held { Burst { ..burst, start: burst.start + 1 } } else { burst }
   })
 }
+
+// How many slots it is until each burst is over, added up.
+spec fn slots_to_go(bursts: [Burst], slot: Int) -> Int {
+  bursts.sum(burst => max(0, burst.start + burst.length - slot))
+}
+
+// How much of a message has gone out before this slot.
+spec fn sent(burst: Burst, slot: Int) -> Int { max(0, min(slot - burst.start, burst.length)) }
+
+spec fn all_sent(bursts: [Burst], slot: Int) -> Int { bursts.sum(burst => sent(burst, slot)) }
 
 // Putting off bursts that haven't begun doesn't change what anyone has heard so far.
 proof fn past_is_kept(

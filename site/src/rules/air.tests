@@ -52,6 +52,12 @@ test "the toaster holds back for the TV only if the line between them misses eve
   }
 }
 
+test "the longest round is over in 66 slots" {
+  floor = FloorPlan([], List.filled_by(9, i => Point { x: i, y: 0 }))
+  bursts = schedule(floor, List.filled_by(9, i => Sender { wait: 4 + i, length: 6 }))
+  expect bursts.map(burst => burst.end()) == [10, 17, 24, 31, 38, 45, 52, 59, 66]
+}
+
 // Acts the round out with a counter for each gadget, and returns who's talking in each slot.
 fn acted_out(floor: FloorPlan, senders: [Sender]) -> List<List<Int>> {
   var waits = senders.map(sender => Int(sender.wait))

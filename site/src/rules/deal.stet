@@ -95,7 +95,10 @@ pub fn Deal.wait(self, plans: Plans, gadget: Gadget) -> Wait {
 }
 
 pub fn Deal.play(self, plans: Plans) -> List<Burst> {
+  claim terminates
+  claim never panics
   claim result.size == gadget_count
+  claim every burst in result { burst.end() <= air.longest_round }
 
   // Each gadget sends its own message, after the die that its owner gave it and whatever it heard
   // in this house.
