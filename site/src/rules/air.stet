@@ -143,7 +143,7 @@ spec fn sent(burst: Burst, slot: Int) -> Int { max(0, min(slot - burst.start, bu
 spec fn all_sent(bursts: [Burst], slot: Int) -> Int { bursts.sum(burst => sent(burst, slot)) }
 
 // Putting off bursts that haven't begun doesn't change what anyone has heard so far.
-proof fn past_is_kept(
+pub proof fn past_is_kept(
   floor: FloorPlan,
   before: [Burst],
   after: [Burst],
@@ -158,6 +158,22 @@ proof fn past_is_kept(
   claim busy_slots(floor, after, listener, limit) == busy_slots(floor, before, listener, limit)
 
   if limit > 0 { past_is_kept(floor, before, after, listener, limit - 1) }
+}
+
+// A gadget's count never goes back up.
+pub proof fn count_runs_down(
+  floor: FloorPlan,
+  bursts: [Burst],
+  listener: Gadget,
+  from: Int,
+  to: Int,
+) {
+  require bursts.size == gadget_count
+  claim if 0 <= from <= to {
+    busy_slots(floor, bursts, listener, to) - busy_slots(floor, bursts, listener, from) <= to - from
+  }
+
+  if 0 <= from < to { count_runs_down(floor, bursts, listener, from, to - 1) }
 }
 
 // A message scores its length, unless another transmission shares one of its slots. It makes no

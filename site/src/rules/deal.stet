@@ -89,24 +89,51 @@ pub fn Deal.also_rolled(self, seat: Seat, die: Die) -> List<Seat> {
   seats.all_seats.filter(other => other != seat and @rolls[other].has(@rolls[seat][die]))
 }
 
+// The number on the die that a gadget's owner gave it.
+pub spec fn Deal.face(self, plans: Plans, gadget: Gadget) -> Int {
+  @rolls[gadget / 3][plans[gadget / 3].dice[gadget % 3]]
+}
+
 pub fn Deal.wait(self, plans: Plans, gadget: Gadget) -> Wait {
+  claim result == @face(plans, gadget)
+
   seat = seats.owner(gadget)
   @rolls[seat][plans[seat].dice[seats.place_of(gadget)]]
+}
+
+// Whether these bursts are what the rules make of these plans. Each gadget sends its own message,
+// straight after the quiet slot in which its die runs out.
+pub spec fn Deal.plays_out_as(self, plans: Plans, bursts: [Burst]) -> Bool {
+  bursts.size == gadget_count and every gadget, burst in bursts {
+    spec held = air.busy_slots(@house.floor, bursts, gadget, burst.start)
+    burst.length == @messages[gadget].length
+      and burst.start == @face(plans, gadget) + held
+      and not air.hears_talk(@house.floor, bursts, gadget, burst.start - 1)
+  }
 }
 
 pub fn Deal.play(self, plans: Plans) -> List<Burst> {
   claim terminates
   claim never panics
-  claim result.size == gadget_count
+  claim @plays_out_as(plans, result)
   claim every burst in result { burst.end() <= air.longest_round }
 
-  // Each gadget sends its own message, after the die that its owner gave it and whatever it heard
-  // in this house.
+  // Nobody starts in the middle of talk that they can hear.
+  claim every late in 0..gadget_count {
+    every early in 0..gadget_count {
+      not (@house.floor.hears(late, early)
+        and result[early].start < result[late].start < result[early].end())
+    }
+  }
+
+  // The lowest die is never held up, and a gadget that hears nobody isn't either.
   claim every gadget, burst in result {
-    spec die = plans[gadget / gadgets_each].dice[gadget % gadgets_each]
-    spec held = air.busy_slots(@house.floor, result, gadget, burst.start)
-    burst.length == @messages[gadget].length
-      and burst.start == @rolls[gadget / gadgets_each][die] + held
+    spec is_lowest = every other in 0..gadget_count { @face(plans, other) >= @face(plans, gadget) }
+    spec is_cut_off = every other in 0..gadget_count {
+      other == gadget or not @house.floor.hears(gadget, other)
+    }
+
+    if is_lowest or is_cut_off { burst.start == @face(plans, gadget) }
   }
 
   senders = List.filled_by(gadget_count, gadget => {
@@ -114,6 +141,33 @@ pub fn Deal.play(self, plans: Plans) -> List<Burst> {
   })
 
   air.schedule(@house.floor, senders)
+}
+
+// The rules leave nothing open, so `plays_out_as` says all that there is to say about a round.
+pub proof fn plays_out_one_way(dealt: Deal, plans: Plans, one: [Burst], other: [Burst]) {
+  require dealt.plays_out_as(plans, one) and dealt.plays_out_as(plans, other)
+  claim one == other
+
+  agree_until(dealt, plans, one, other, one.sum(burst => burst.start))
+}
+
+// If two tellings of a round agree on who has started before a slot, they agree on who starts in
+// it.
+proof fn agree_until(dealt: Deal, plans: Plans, one: [Burst], other: [Burst], limit: Int) {
+  require dealt.plays_out_as(plans, one) and dealt.plays_out_as(plans, other)
+  claim every gadget in 0..gadget_count {
+    one[gadget] == other[gadget] or min(one[gadget].start, other[gadget].start) > limit
+  }
+
+  if limit <= 0 { return }
+  agree_until(dealt, plans, one, other, limit - 1)
+  prove every gadget in 0..gadget_count {
+    one[gadget] == other[gadget] or min(one[gadget].start, other[gadget].start) > limit
+  } by {
+    air.past_is_kept(dealt.house.floor, one, other, gadget, limit)
+    air.count_runs_down(dealt.house.floor, one, gadget, limit, one[gadget].start - 1)
+    air.count_runs_down(dealt.house.floor, other, gadget, limit, other[gadget].start - 1)
+  }
 }
 
 pub fn score(bursts: [Burst], seat: Seat) -> Int {
