@@ -59,7 +59,7 @@ test "the longest round is over in 66 slots" {
 }
 
 // Acts the round out with a counter for each gadget, and returns who's talking in each slot.
-fn acted_out(floor: FloorPlan, senders: [Sender]) -> List<List<Int>> {
+pub fn acted_out(floor: FloorPlan, senders: [Sender]) -> List<List<Int>> {
   var waits = senders.map(sender => Int(sender.wait))
   var unsent = senders.map(sender => Int(sender.length))
   var slots = List<List<Int>>()

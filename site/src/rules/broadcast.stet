@@ -15,24 +15,63 @@ pub type Broadcast {
   pub readonly bursts: List<Burst>,
 }
   claim @bursts.size == gadget_count
+  // Whatever is drawn or scored is what the rules make of this deal and these plans.
+  claim @dealt.plays_out_as(@plans, @bursts)
 
 pub fn Broadcast.new(dealt: Deal, plans: Plans) -> Broadcast {
+  claim terminates
+  claim never panics
+  claim result.dealt == dealt and result.plans == plans
+
   Broadcast { bursts: dealt.play(plans), dealt, plans }
 }
 
 // The number of slots until the air falls silent.
 pub fn Broadcast.duration(self) -> Int {
+  claim every burst in @bursts { burst.end() <= result }
+  claim any burst in @bursts { burst.end() == result }
+
   @bursts.map(burst => burst.end()).max() else panic("there are no gadgets")
 }
 
-pub fn Broadcast.wait(self, gadget: Gadget) -> Wait { @dealt.wait(@plans, gadget) }
+pub fn Broadcast.wait(self, gadget: Gadget) -> Wait {
+  claim result == @dealt.face(@plans, gadget)
 
-pub fn Broadcast.points(self, gadget: Gadget) -> Int { air.points(@bursts, gadget) }
+  @dealt.wait(@plans, gadget)
+}
 
-pub fn Broadcast.score(self, seat: Seat) -> Int { deal.score(@bursts, seat) }
+pub fn Broadcast.points(self, gadget: Gadget) -> Int {
+  spec mine = @bursts[gadget]
+  spec is_alone = every slot in mine.start..mine.start + mine.length {
+    every other, burst in @bursts { other == gadget or not burst.covers(slot) }
+  }
+
+  claim result == if is_alone { @dealt.messages[gadget].length } else { 0 }
+
+  air.points(@bursts, gadget)
+}
+
+pub fn Broadcast.score(self, seat: Seat) -> Int {
+  claim result == @points(3 * seat) + @points(3 * seat + 1) + @points(3 * seat + 2)
+
+  deal.score(@bursts, seat)
+}
+
+spec fn Broadcast.points_before(self, gadget: Gadget, slot: Int) -> Int {
+  if @bursts[gadget].end() <= slot { @points(gadget) } else { 0 }
+}
 
 // What a seat has scored from the messages that were over before this slot.
 pub fn Broadcast.score_before(self, seat: Seat, slot: Int) -> Int {
+  claim result
+    == @points_before(3 * seat, slot)
+      + @points_before(3 * seat + 1, slot)
+      + @points_before(3 * seat + 2, slot)
+
+  // The scoreboard never shows points that the round won't give, and ends by showing them all.
+  claim 0 <= result <= @score(seat)
+  claim if slot >= @duration() { result == @score(seat) }
+
   var total = 0
   for place in 0..gadgets_each {
     gadget = seats.gadget_at(seat, place)

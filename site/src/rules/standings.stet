@@ -6,11 +6,35 @@ import ./house { House }
 import ./seats { Gadget, Seat }
 
 pub fn history(home: House, game: Game) -> List<Broadcast> {
+  require home.number == game.setup.number
+
+  // Each finished round is there once, in order, with its own dice and the plans that were made.
+  claim result.size == game.earlier.size
+  claim every i, aired in result {
+    aired.dealt == Deal(home, Round.all[i]) and aired.plans == game.earlier[i]
+  }
+
   List.filled_by(game.earlier.size, i => Broadcast(Deal(home, Round.all[i]), game.earlier[i]))
 }
 
 pub fn totals(rounds: [Broadcast]) -> List<Int> {
+  claim result.size == seats.seat_count
+  claim every seat: Seat { result[seat] == rounds.sum(aired => aired.score(seat)) }
+
   seats.all_seats.map(seat => rounds.sum(aired => aired.score(seat)))
+}
+
+// Moving on adds to each total just what the round was seen to score, and rescores no earlier one.
+pub fn moving_on_keeps_scores(home: House, take game: Game, seat: Seat) -> Bool {
+  require home.number == game.setup.number
+  claim result
+
+  round = game.round() else return true
+  watched = Broadcast(Deal(home, round), game.revealed() else return true)
+  before = history(home, game)
+  game.advance()
+  after = history(home, game)
+  after == before + [watched] and totals(after)[seat] == totals(before)[seat] + watched.score(seat)
 }
 
 // Players who tie for the most points share the win.

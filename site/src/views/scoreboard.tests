@@ -1,5 +1,11 @@
-import test_tabs { css }
-import ../helpers { open_breakfast }
+import json
+import random
+import test_tabs { BrowserTab, css, wait }
+import ../helpers { open_breakfast, open_game }
+import ../rules/air { Sender, acted_out }
+import ../rules/deal { Deal, Plans, Round, all_plans }
+import ../rules/game { Game, Setup, save_key }
+import ../rules/house
 
 with test_tabs
 
@@ -21,4 +27,52 @@ test "scores rise as messages finish, and carry into the next round" {
   expect tab.texts(css("[aria-current=step]")) == ["Lunch"]
   tab.reload()
   expect tab.texts(css(".total")) == ["1", "0", "3"]
+}
+
+// What each gadget scores, by acting the round out.
+fn acted_points(dealt: Deal, plans: Plans) -> List<Int> {
+  senders = List.filled_by(9, i => {
+    Sender { wait: dealt.rolls[i / 3][plans[i / 3].dice[i % 3]], length: dealt.messages[i].length }
+  })
+
+  slots = acted_out(dealt.house.floor, senders)
+  List.filled_by(9, i => {
+    is_spoiled = slots.any(talkers => talkers.has(i) and talkers.size > 1)
+    if is_spoiled { 0 } else { slots.count(talkers => talkers.has(i)) }
+  })
+}
+
+fn numbers(tab: BrowserTab, selector: Str) -> List<Int> {
+  tab.texts(css(selector)).map(text => if text == "lost" { 0 } else { text.to_int() else -1 })
+}
+
+// One tab goes from house to house, so a score that's kept from an earlier game would show.
+test "every score of a whole game is what acting it out gives, in several houses" {
+  set_time_limit(2m)
+  var rng = random.new(8)
+  tab = open_game(Setup { number: 7, players: [:person; 3] })
+  for number in [1, 4242, 9999] {
+    var game = Game(Setup { number, players: [:person; 3] }), rows = List<List<Int>>()
+    for round in Round.all {
+      plans = [all_plans[rng.below(24)], all_plans[rng.below(24)], all_plans[rng.below(24)]]
+      for seat, plan in plans { game.seal(seat, plan) }
+      tab.store(:local, save_key, json.encode(game))
+      expect numbers(tab, ".total") == [0, 1, 2].map(seat => rows.sum(row => row[seat]))
+
+      points = acted_points(Deal(house.generate(number), round), plans)
+      rows.push(points.chunks(3).map(three => three.sum()))
+      tab.click("Skip to the end")
+      expect numbers(tab, ".results li") == points
+      expect numbers(tab, ".total") == [0, 1, 2].map(seat => rows.sum(row => row[seat]))
+
+      wait(1s)
+      tab.click(if round == :movie_night { "See who won" } else { "Next round" })
+      expect numbers(tab, ".total") == [0, 1, 2].map(seat => rows.sum(row => row[seat]))
+      game.advance()
+    }
+
+    for seat in 0..3 {
+      expect numbers(tab, "td.seat-{seat}") == rows.map(row => row[seat])
+    }
+  }
 }
