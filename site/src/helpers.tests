@@ -4,10 +4,13 @@ import ./rules/game { Game, Setup, save_key }
 
 pub const solo = Setup { number: 7, players: [:person, :computer(:dozy), :computer(:sharp)] }
 pub const two_people = Setup { number: 7, players: [:person, :person, :computer(:sharp)] }
+pub const three_people = Setup { number: 7, players: [:person, :person, :person] }
 
-pub fn open_game(setup: Setup) -> BrowserTab {
+pub fn open_game(setup: Setup) -> BrowserTab { open_saved(Game(setup)) }
+
+pub fn open_saved(game: Game) -> BrowserTab {
   tab = open_blank_tab()
-  tab.store(:local, save_key, json.encode(Game(setup)))
+  tab.store(:local, save_key, json.encode(game))
   tab.visit("/")
   tab
 }

@@ -4,6 +4,26 @@ import ./deal { all_plans }
 const solo = Setup { number: 7, players: [:person, :computer(:sharp), :computer(:dozy)] }
 const two_people = Setup { number: 7, players: [:person, :computer(:dozy), :person] }
 
+// A game that has got as far as this round, in which nobody has had their turn yet.
+pub fn game_at(setup: Setup, round: Round) -> Game {
+  var game = Game(setup)
+  while game.round() != round {
+    while game.turn() is some(seat) { game.seal(seat, all_plans[5 * game.earlier.size + seat]) }
+    game.advance()
+  }
+
+  game
+}
+
+// The same game, but for the plans that are still secret. Over 24 shifts, each takes every value.
+pub fn with_other_secrets(take game: Game, shift: Int) -> Game {
+  for seat in 0..3 {
+    if game.sealed[seat] is not none { game.sealed[seat] = all_plans[(shift + 7 * seat) % 24] }
+  }
+
+  game
+}
+
 test "the computers play the same dice whatever the person does" {
   start = Game(solo)
   for plan in all_plans {
