@@ -1,6 +1,8 @@
-import test_tabs { css, open_blank_tab, open_tab, wait }
+import json
+import test_tabs { BrowserTab, css, open_blank_tab, open_tab, wait }
 import ./helpers { assign, open_breakfast, open_game, solo }
-import ./rules/game { save_key }
+import ./rules/deal { all_plans }
+import ./rules/game { Game, game_at, save_key }
 
 with test_tabs
 
@@ -64,6 +66,33 @@ test "two tabs share one game, and only the first plan counts" {
   first.click("Everyone talk!")
   second.click("Skip to the end")
   expect second.texts(css(".total")) == ["1", "0", "3"]
+}
+
+// A tab that's frozen doesn't hear of what the others save.
+fn move_on_unheard(tab: BrowserTab, game: Game) {
+  tab.store(:local, save_key, json.encode(game), is_heard: false)
+}
+
+test "a tab that has fallen behind can't put breakfast's plan on lunch's dice" {
+  tab = open_game(solo)
+  tab.click("Roll the dice")
+  assign(tab, [0, 3, 1])
+  at_lunch = game_at(solo, :lunch)
+  move_on_unheard(tab, at_lunch)
+  tab.click("Everyone talk!")
+  expect tab.stored(:local, save_key) == json.encode(at_lunch)
+  expect tab.texts(css("[aria-current=step]")) == ["Lunch"] and tab.is_visible("Roll the dice")
+}
+
+test "a tab that has fallen behind can't skip a round that it hasn't shown" {
+  tab = open_breakfast()
+  tab.click("Skip to the end")
+  var at_lunch = game_at(solo, :lunch)
+  at_lunch.seal(0, all_plans[0])
+  move_on_unheard(tab, at_lunch)
+  tab.click("Next round")
+  expect tab.stored(:local, save_key) == json.encode(at_lunch)
+  expect tab.texts(css("[aria-current=step]")) == ["Lunch"] and tab.is_disabled("Next round")
 }
 
 test "a saved game that's damaged, or uses a die twice, gives way to a new one" {

@@ -27,6 +27,9 @@ pub const save_key = "game-2"
 
 // A computer's plan depends on the setup and the round, and on nothing that a person has chosen.
 fn opening_plans(setup: Setup, round: Round) -> [Plan?; seat_count] {
+  // No person is planned for, and no computer is left to wait until it has seen a person's plan.
+  claim every seat, player in setup.players { (result[seat] is none) == (player == :person) }
+
   dealt = Deal(house.generate(setup.number), round)
   var plans: [Plan?; seat_count] = [none; seat_count]
   for seat, player in setup.players {
@@ -46,10 +49,24 @@ pub fn Game.new(setup: Setup) -> Game {
 }
 
 // This is none once the game is over.
-pub fn Game.round(self) -> Round? { Round.all.get(@earlier.size) }
+pub fn Game.round(self) -> Round? {
+  claim (result is none) == (@earlier.size == 5)
+  claim if result is some(round) { Int(round) == @earlier.size }
+
+  Round.all.get(@earlier.size)
+}
 
 // The first seat that still has to plan.
 pub fn Game.turn(self) -> Seat? {
+  claim if result is some(seat) {
+    @round() is not none
+      and @sealed[seat] is none
+      and every before in 0..seat { @sealed[before] is not none }
+  }
+
+  // A game can't get stuck. Until it's over, either it's someone's turn or the round can be played.
+  claim if @round() is not none { (result is none) == (@revealed() is not none) }
+
   if @round() is none { return none }
   @sealed.find_where(plan => plan is none)
 }
@@ -78,6 +95,21 @@ pub fn Game.revealed(self) -> Plans? {
   }
 
   [try @sealed[0], try @sealed[1], try @sealed[2]]
+}
+
+// Until all three plans are in, what a game tells the page depends on who has planned, and not on
+// what they chose.
+pub proof fn plans_stay_secret(one: Game, other: Game, seat: Seat) {
+  require one.setup == other.setup and one.earlier == other.earlier
+  require every each_seat: Seat {
+    (one.sealed[each_seat] is none) == (other.sealed[each_seat] is none)
+  }
+
+  require one.turn() is not none
+
+  claim one.round() == other.round() and one.turn() == other.turn()
+  claim one.is_last_to_plan(seat) == other.is_last_to_plan(seat)
+  claim one.revealed() is none and other.revealed() is none
 }
 
 // Moves on from a round whose plans have been revealed. The computers plan for the next one here,

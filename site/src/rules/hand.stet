@@ -21,6 +21,9 @@ pub fn Hand.place_of(self, die: Die) -> Place? { @placed.find(some(die)) }
 // If the die comes from another gadget, the two gadgets swap dice.
 pub fn Hand.put(edit self, die: Die, place: Place) {
   claim @placed[place] == die
+  claim every other, before in old @placed {
+    other == place or @placed[other] == if before == die { (old @placed)[place] } else { before }
+  }
 
   if @place_of(die) is some(from) { @placed[from] = @placed[place] }
   @placed[place] = die
