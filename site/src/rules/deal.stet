@@ -49,8 +49,23 @@ fn list_plans() -> List<Plan> {
   plans
 }
 
+spec fn has_lengths(messages: [Message], seat: Seat, round: Round) -> Bool {
+  require messages.size >= 3 * seat + 3
+
+  every length in round.lengths {
+    messages[3 * seat].length == length
+      or messages[3 * seat + 1].length == length
+      or messages[3 * seat + 2].length == length
+  }
+}
+
 // The house's number settles the dice too, so friends can compare scores on the same day.
 pub fn Deal.new(home: House, round: Round) -> Deal {
+  claim result.house == home
+
+  // Every player has one message of each of the round's lengths.
+  claim every seat: Seat { has_lengths(result.messages, seat, round) }
+
   var rng = random.stream(home.number, 1 + Int(round))
   rolls = [roll(edit rng), roll(edit rng), roll(edit rng)]
   Deal { rolls, messages: write_messages(edit rng, home, round), house: home }
@@ -64,8 +79,13 @@ fn roll(edit rng: Rng) -> [Wait; dice_each] {
 }
 
 fn write_messages(edit rng: Rng, home: House, round: Round) -> List<Message> {
+  claim result.size == gadget_count and every seat: Seat { has_lengths(result, seat, round) }
+
   var messages = List<Message>()
   for seat in 0..seat_count {
+    invariant messages.size == 3 * seat
+      and every done in 0..seat { has_lengths(messages, done, round) }
+
     var ranks = [0, 1, 2]
     rng.shuffle(edit ranks)
 
@@ -75,7 +95,14 @@ fn write_messages(edit rng: Rng, home: House, round: Round) -> List<Message> {
       ranks.swap(seats.place_of(tv), ranks.find(2) else panic("a rank was lost"))
     }
 
+    prove ranks.has(0) and ranks.has(1) and ranks.has(2)
+    spec before = messages
     for place, rank in ranks {
+      invariant messages.size == 3 * seat + place and messages[..3 * seat] == before
+      invariant every done in 0..place {
+        messages[3 * seat + done].length == round.lengths[ranks[done]]
+      }
+
       topics = devices.topics(home.device(seats.gadget_at(seat, place)))
       messages.push(Message { length: round.lengths[rank], topic: topics[rank] })
     }

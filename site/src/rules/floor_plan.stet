@@ -86,6 +86,9 @@ pub fn FloorPlan.hears(self, listener: Gadget, talker: Gadget) -> Bool {
 }
 
 pub fn FloorPlan.hidden_from(self, listener: Gadget) -> List<Gadget> {
+  claim result
+    == seats.all_gadgets.filter(talker => talker != listener and not @hears(listener, talker))
+
   var hidden = List<Gadget>()
   for talker in 0..gadget_count {
     if talker != listener and not @hears(listener, talker) { hidden.push(talker) }

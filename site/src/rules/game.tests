@@ -69,8 +69,9 @@ test "a game ends after five rounds, and reads back from JSON at every stage" {
 // If this fails, games that people have saved would come back with other scores. Give `save_key` a
 // new name, and only then write the new checksum here.
 test "games that are saved under one name always score the same" {
+  set_time_limit(5m)
   var rng = random.new(1), checksum = 0
-  for number in 1..=400 {
+  for number in 1..=house.highest_number {
     home = house.generate(number)
     for round in Round.all {
       plans = [all_plans[rng.below(24)], all_plans[rng.below(24)], all_plans[rng.below(24)]]
@@ -79,7 +80,10 @@ test "games that are saved under one name always score the same" {
         checksum = (checksum * 31 + deal.score(bursts, seat)) % 1_000_000_007
       }
     }
+
+    // Most changes show in the first few houses.
+    if number == 400 { expect (checksum, save_key) == (621499679, "game-2") }
   }
 
-  expect (checksum, save_key) == (621499679, "game-2")
+  expect (checksum, save_key) == (316844380, "game-2")
 }

@@ -3,7 +3,7 @@ import random { Rng }
 import ./devices { Device, RoomKind }
 import ./floor_plan { FloorPlan, Point, Wall }
 import ./rooms { Area }
-import ./seats { Gadget, gadget_count }
+import ./seats { Gadget, Seat, gadget_count }
 
 pub const highest_number = 9999
 
@@ -28,7 +28,23 @@ pub fn House.find(self, device: Device) -> Gadget {
   @rooms.find_where(room => room.device == device) else panic("the house has no such device")
 }
 
+// How many of the others a gadget can't hear.
+spec fn unheard(floor: FloorPlan, listener: Gadget) -> Int {
+  seats.all_gadgets.count(talker => talker != listener and not floor.hears(listener, talker))
+}
+
+// Every player's gadgets have five or six blind spots between them.
+spec fn is_fair(floor: FloorPlan) -> Bool {
+  every seat: Seat {
+    5 <= unheard(floor, 3 * seat) + unheard(floor, 3 * seat + 1) + unheard(floor, 3 * seat + 2) <= 6
+  }
+}
+
+// This tries houses until one is fair. A test tries every number, to see that it always finds one.
 pub fn generate(number: HouseNumber) -> House {
+  claim result.number == number
+  claim is_fair(result.floor)
+
   var rng = random.stream(number, 0)
   loop {
     var house = furnish(edit rng, number)
@@ -80,6 +96,9 @@ fn somewhere_in(edit rng: Rng, area: Area) -> Point {
 
 // How many of the others each gadget can't hear.
 fn House.blind_spots(self) -> List<Int> {
+  claim result.size == gadget_count
+  claim every gadget, count in result { count == unheard(@floor, gadget) }
+
   List.filled_by(gadget_count, gadget => @floor.hidden_from(gadget).size)
 }
 
@@ -93,6 +112,10 @@ fn House.has_good_blind_spots(self) -> Bool {
 }
 
 fn House.is_shared_fairly(self) -> Bool {
-  @blind_spots().chunks(seats.gadgets_each).all(three => 5 <= three.sum() <= 6)
-    and seats.owner(@find(:tv)) != seats.owner(@find(:toaster))
+  claim if result { is_fair(@floor) }
+
+  counts = @blind_spots()
+  seats.all_seats.all(
+    seat => 5 <= counts[3 * seat] + counts[3 * seat + 1] + counts[3 * seat + 2] <= 6
+  ) and seats.owner(@find(:tv)) != seats.owner(@find(:toaster))
 }

@@ -35,8 +35,8 @@ test "a number always gives the same house, and the next gives another" {
   expect generate(42).rooms != generate(43).rooms
 }
 
-test "the rooms fill the house, and each holds its own gadget and no other" (number: HouseNumber) {
-  house = generate(number)
+// The rooms fill the house, and each holds its own gadget and no other.
+fn expect_rooms_to_fit(house: House) {
   expect house.rooms.sum(room => room.area.width() * room.area.height()) == 840 * 480
   expect Set.of(house.rooms.map(room => room.device.room)).size == 9
   for room in house.rooms {
@@ -48,8 +48,7 @@ test "the rooms fill the house, and each holds its own gadget and no other" (num
   expect edges == 2 * house.floor.walls.sum(wall => wall.length()) + 2 * (840 + 480)
 }
 
-test "you can walk to every room" (number: HouseNumber) {
-  house = generate(number)
+fn expect_a_way_to_every_room(house: House) {
   doors = house.floor.walls.filter(wall => wall.material == :doorway)
   var reached = [house.rooms[0].area].map(area => area)
   for _ in 0..8 {
@@ -61,8 +60,7 @@ test "you can walk to every room" (number: HouseNumber) {
   expect reached.size == 9
 }
 
-test "each player has five or six blind spots" (number: HouseNumber) {
-  house = generate(number)
+fn expect_fair_blind_spots(house: House) {
   var blind_spots = [0, 0, 0]
   for listener in 0..9 {
     for talker in 0..9 {
@@ -74,13 +72,25 @@ test "each player has five or six blind spots" (number: HouseNumber) {
   expect not house.floor.hears(house.find(:tv), house.find(:toaster))
 }
 
-test "a green line, which is two units wide, is drawn clear of all brick" (number: HouseNumber) {
-  floor = generate(number).floor
+// A green line is two units wide.
+fn expect_lines_to_clear_brick(floor: FloorPlan) {
   for wall in floor.walls.filter(wall => wall.material == :brick) {
     for listener, a in floor.spots {
       for talker, b in floor.spots {
         expect not (floor.hears(listener, talker) and meets_wall(wall, a, b, margin: 1))
       }
     }
+  }
+}
+
+// This is what shows that `generate` always returns.
+test "every number gives a house that's whole, can be walked through, is fair and reads clearly" {
+  set_time_limit(5m)
+  for number in 1..=highest_number {
+    house = generate(number)
+    expect_rooms_to_fit(house)
+    expect_a_way_to_every_room(house)
+    expect_fair_blind_spots(house)
+    expect_lines_to_clear_brick(house.floor)
   }
 }

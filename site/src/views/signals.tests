@@ -94,14 +94,17 @@ test "the plan follows the brick in other houses" with test_tabs {
   expect_plan_to_follow_brick(each(1, 2, 3, 4, 5, 6, 5000, 9999))
 }
 
-test "in any house, a gadget is in another's shadow just when it's unheard" (number: HouseNumber) {
-  floor = house.generate(number).floor
-  bricks = floor.walls.filter(wall => wall.material == :brick)
-  for listener, lamp in floor.spots {
-    shaded = bricks.map(wall => polygon(shadow(wall, lamp)))
-    for talker, spot in floor.spots {
-      is_shaded = shaded.any(shade => touches(shade, vertex(spot), vertex(spot)))
-      expect is_shaded == not floor.hears(listener, talker)
+test "in every house, a gadget is in another's shadow just when it's unheard" {
+  set_time_limit(5m)
+  for number in 1..=house.highest_number {
+    floor = house.generate(number).floor
+    bricks = floor.walls.filter(wall => wall.material == :brick)
+    for listener, lamp in floor.spots {
+      shaded = bricks.map(wall => polygon(shadow(wall, lamp)))
+      for talker, spot in floor.spots {
+        is_shaded = shaded.any(shade => touches(shade, vertex(spot), vertex(spot)))
+        expect is_shaded == not floor.hears(listener, talker)
+      }
     }
   }
 }
