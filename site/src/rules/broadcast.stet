@@ -82,10 +82,36 @@ pub fn Broadcast.score_before(self, seat: Seat, slot: Int) -> Int {
 }
 
 pub fn Broadcast.talkers(self, slot: Int) -> List<Gadget> {
+  claim every gadget: Gadget { result.has(gadget) == @bursts[gadget].covers(slot) }
+  claim (result.size > 1) == any gadget: Gadget { @is_overlapped(gadget, slot) }
+
   seats.all_gadgets.filter(gadget => @bursts[gadget].covers(slot))
 }
 
+// Whether this gadget and some other are both talking in this slot.
+spec fn Broadcast.is_overlapped(self, gadget: Gadget, slot: Int) -> Bool {
+  @bursts[gadget].covers(slot)
+    and any other: Gadget { other != gadget and @bursts[other].covers(slot) }
+}
+
 pub fn Broadcast.activity(self, gadget: Gadget, slot: Int) -> Activity {
+  spec mine = @bursts[gadget]
+  spec is_held = air.hears_talk(@dealt.house.floor, @bursts, gadget, slot)
+  spec quiet = max(slot, 0) - air.busy_slots(@dealt.house.floor, @bursts, gadget, slot)
+  spec count = @dealt.face(@plans, gadget) - quiet
+  spec was_overlapped = any earlier in mine.start..mine.start + mine.length {
+    @is_overlapped(gadget, earlier)
+  }
+
+  claim match result {
+    :counting(left) => slot < mine.start and not is_held and left == count
+    :holding(left) => slot < mine.start and is_held and left == count
+    :talking => mine.covers(slot) and not @is_overlapped(gadget, slot)
+    :clashing => @is_overlapped(gadget, slot)
+    :delivered => slot >= mine.end() and not was_overlapped
+    :lost => slot >= mine.end() and was_overlapped
+  }
+
   burst = @bursts[gadget]
   if slot >= burst.end() {
     return if @points(gadget) > 0 { :delivered } else { :lost }
@@ -97,6 +123,9 @@ pub fn Broadcast.activity(self, gadget: Gadget, slot: Int) -> Activity {
 
   var left: Int = @wait(gadget)
   for earlier in 0..slot {
+    invariant left
+      == @wait(gadget) - earlier + air.busy_slots(@dealt.house.floor, @bursts, gadget, earlier)
+
     if not @hears_talk(gadget, earlier) { left -= 1 }
   }
 
@@ -108,6 +137,24 @@ fn Broadcast.hears_talk(self, gadget: Gadget, slot: Int) -> Bool {
 }
 
 pub fn Broadcast.crash_at(self, slot: Int) -> Crash? {
+  claim (result is not none) == any gadget: Gadget {
+    @bursts[gadget].start == slot and @is_overlapped(gadget, slot)
+  }
+
+  claim if result is some(crash) {
+    crash.slot == slot and every gadget: Gadget {
+      crash.starters.has(gadget) == (@bursts[gadget].start == slot)
+        and crash.interrupted.has(gadget) == (@bursts[gadget].start < slot < @bursts[gadget].end())
+    }
+  }
+
+  // Whoever is blamed for cutting in really couldn't hear those that it cut off.
+  claim if result is some(crash) {
+    every late in crash.starters {
+      every early in crash.interrupted { not @dealt.house.floor.hears(late, early) }
+    }
+  }
+
   talkers = @talkers(slot)
   starters = talkers.filter(gadget => @bursts[gadget].start == slot)
   if talkers.size < 2 or starters.is_empty() { return none }
@@ -132,5 +179,10 @@ pub fn Broadcast.cost(self, crash: Crash) -> Int {
 }
 
 pub fn Broadcast.crashes(self) -> List<Crash> {
+  claim every crash in result { @crash_at(crash.slot) == crash }
+  claim every slot: Int {
+    if @crash_at(slot) is some(crash) { result.has(crash) }
+  }
+
   List.filled_by(@duration(), slot => slot).filter_map(slot => @crash_at(slot))
 }

@@ -36,6 +36,9 @@ pub type Plans = [Plan; seat_count]
 
 pub const all_plans: List<Plan> = list_plans()
 
+// The computers and the what-if leave no plan out.
+pub proof fn is_listed(plan: Plan) { claim all_plans.has(plan) }
+
 fn list_plans() -> List<Plan> {
   var plans = List<Plan>()
   for a in 0..dice_each {
