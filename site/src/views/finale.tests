@@ -1,5 +1,7 @@
 import test_tabs { css }
-import ../helpers { play_whole_game }
+import ../helpers { open_saved, play_whole_game, three_people }
+import ../rules/deal { Plan, Round }
+import ../rules/game { Game, Setup }
 
 with test_tabs
 
@@ -27,4 +29,16 @@ test "a whole game ends with the right winner, scores and awards" {
   expect tab.is_visible("Theo wins!")
   tab.click("Play again in a new house")
   expect tab.texts(css(".total")) == ["0", "0", "0"] and tab.is_visible("Roll the dice")
+}
+
+test "a tie for the most points is a shared win" {
+  var game = Game(Setup { ..three_people, number: 26 })
+  for _ in Round.all {
+    for seat in 0..3 { game.seal(seat, Plan { dice: [0, 1, 2] }) }
+    game.advance()
+  }
+
+  tab = open_saved(game)
+  expect tab.texts(css(".total")) == ["6", "15", "15"]
+  expect tab.texts(css(".verdict")) == ["Nan and Theo share the win!"]
 }

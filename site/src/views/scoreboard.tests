@@ -1,7 +1,7 @@
 import json
 import random
 import test_tabs { BrowserTab, css, wait }
-import ../helpers { open_breakfast, open_game }
+import ../helpers { open_breakfast, open_game, three_people }
 import ../rules/air { Sender, acted_out }
 import ../rules/deal { Deal, Plans, Round, all_plans }
 import ../rules/game { Game, Setup, save_key }
@@ -42,6 +42,23 @@ fn acted_points(dealt: Deal, plans: Plans) -> List<Int> {
   })
 }
 
+// What the what-if should begin with, by acting out every plan that this seat could have made.
+fn acted_what_if(dealt: Deal, plans: Plans, seat: Int) -> Text {
+  scores = all_plans.map(plan => {
+    var changed = copy plans
+    changed[seat] = plan
+    acted_points(dealt, changed)[3 * seat..3 * seat + 3].sum()
+  })
+
+  name = ["Robin", "Nan", "Theo"][seat]
+  best = scores.max() else panic("there are no plans")
+  if best > acted_points(dealt, plans)[3 * seat..3 * seat + 3].sum() {
+    "{name} could have scored {best},"
+  } else {
+    "{name} couldn’t have scored more"
+  }
+}
+
 fn numbers(tab: BrowserTab, selector: Str) -> List<Int> {
   tab.texts(css(selector)).map(text => if text == "lost" { 0 } else { text.to_int() else -1 })
 }
@@ -50,20 +67,24 @@ fn numbers(tab: BrowserTab, selector: Str) -> List<Int> {
 test "every score of a whole game is what acting it out gives, in several houses" {
   set_time_limit(2m)
   var rng = random.new(8)
-  tab = open_game(Setup { number: 7, players: [:person; 3] })
+  tab = open_game(three_people)
   for number in [1, 4242, 9999] {
-    var game = Game(Setup { number, players: [:person; 3] }), rows = List<List<Int>>()
+    var game = Game(Setup { ..three_people, number }), rows = List<List<Int>>()
     for round in Round.all {
       plans = [all_plans[rng.below(24)], all_plans[rng.below(24)], all_plans[rng.below(24)]]
       for seat, plan in plans { game.seal(seat, plan) }
       tab.store(:local, save_key, json.encode(game))
       expect numbers(tab, ".total") == [0, 1, 2].map(seat => rows.sum(row => row[seat]))
 
-      points = acted_points(Deal(house.generate(number), round), plans)
+      dealt = Deal(house.generate(number), round)
+      points = acted_points(dealt, plans)
       rows.push(points.chunks(3).map(three => three.sum()))
       tab.click("Skip to the end")
       expect numbers(tab, ".results li") == points
       expect numbers(tab, ".total") == [0, 1, 2].map(seat => rows.sum(row => row[seat]))
+      for seat in 0..3 {
+        expect tab.texts(css(".what-if p"))[seat].starts_with(acted_what_if(dealt, plans, seat))
+      }
 
       wait(1s)
       tab.click(if round == :movie_night { "See who won" } else { "Next round" })
