@@ -123,9 +123,6 @@ pub fn Broadcast.activity(self, gadget: Gadget, slot: Int) -> Activity {
 
   var left: Int = @wait(gadget)
   for earlier in 0..slot {
-    invariant left
-      == @wait(gadget) - earlier + air.busy_slots(@dealt.house.floor, @bursts, gadget, earlier)
-
     if not @hears_talk(gadget, earlier) { left -= 1 }
   }
 

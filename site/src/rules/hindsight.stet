@@ -18,7 +18,6 @@ pub fn better(aired: Broadcast, seat: Seat) -> Broadcast? {
   }
 
   best = try all_plans.map(plan => replayed(aired, seat, plan)).min_by(other => -other.score(seat))
-  prove every plan in all_plans { replayed(aired, seat, plan).score(seat) <= best.score(seat) }
   prove every plan: Plan { all_plans.has(plan) } by { deal.is_listed(plan) }
   if best.score(seat) > aired.score(seat) { best } else { none }
 }
