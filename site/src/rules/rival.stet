@@ -14,6 +14,9 @@ pub Skill is Json
 
 // Returns the plan that does best against the guesses.
 pub fn choose(dealt: Deal, seat: Seat, skill: Skill, seed: Int) -> Plan {
+  claim never panics
+  claim terminates
+
   var rng = random.stream(seed, seat)
   guesses = List.filled_by(skill.guesses, _ => guess(edit rng))
   all_plans.max_by(plan => guesses.sum(guessed => lead(dealt, guessed, seat, plan)))
@@ -27,6 +30,9 @@ fn any_plan(edit rng: Rng) -> Plan { all_plans[rng.below(all_plans.size)] }
 // Measures a seat against the average of the others, so spoiling a long message can be worth a
 // short one.
 fn lead(dealt: Deal, take plans: Plans, seat: Seat, plan: Plan) -> Int {
+  // A seat scores 18 at most, so adding these up can't overflow.
+  claim -36 <= result <= 36
+
   plans[seat] = plan
   bursts = dealt.play(plans)
   var total = 0
