@@ -45,35 +45,65 @@ The brief left these details open, so they were decided here.
 
 - **Scoring.** A message scores its length if none of its slots overlaps another transmission, and
   otherwise nothing. A player's score for a round is the sum for their three gadgets.
-- **Waiting.** A gadget starts after the die that its owner gave it, plus one slot for each in which
-  it heard someone talking, and for no other reason. It never cuts in on a gadget that it can hear.
-  The lowest die is never held up, and nor is a gadget that hears nobody.
+- **Waiting.** A gadget starts straight after the quiet slot in which its owner's die runs out, having
+  paused for each slot in which it heard someone talking, and for no other reason. It never cuts in on
+  a gadget that it can hear. The lowest die is never held up, and nor is a gadget that hears nobody.
+  These rules leave just one outcome for a deal and its plans, and every round that's drawn or scored
+  is that outcome.
+- **Totals.** Each finished round counts once, with its own dice and the plans that were made, and a
+  total is the sum of those rounds. During playback a player gains the points of the messages that
+  are over, and moving on adds just what the whole round scored. Those with the most points all win.
+- **A round ends.** Once the dice are dealt, a computer always finds a plan, and any three plans play
+  out within 66 slots. Neither can hang or panic.
+- **The timeline.** In each slot, a gadget's count, hold, talk or overlap is the one that the rules
+  give. Every crash is listed, with just the gadgets that were in it, and none that cut in could hear
+  those that it cut off.
+- **The what-if.** It changes only that player's plan and scores more, and no plan would beat it. If
+  there's none, no plan would have scored more.
 - **Hearing.** Two gadgets hear each other just when no point of the line between them is on a brick
-  wall's rectangle, and that goes both ways. That the page draws those rectangles is only tested.
+  wall's rectangle, and that goes both ways.
+- **Fairness.** Every player is dealt one message of each of the round's lengths.
 - **Secrecy.** A computer's plan is worked out from the game's setup and the round alone, before any
   person plans. Locking in a plan changes nobody else's, and can't be done twice. The game gives the
-  plans out to be played only once all three are in.
-- **Dice.** No die is ever on two gadgets.
+  plans out to be played only once all three are in. Until then, the round and whose turn it is don't
+  depend on what anyone chose.
+- **Dice.** No die is ever on two gadgets. Putting one down changes no other gadget, except to swap.
 
-The proofs are about calls that return. That a round always ends is only tested.
+### Where the proofs stop
+
+The proofs are about site/src/rules. None says what a view draws, or that session.stet and the views
+pass those rules the right house, round and seat. Apart from "A round ends", they're about calls that
+return, so that a house is always found and its dice dealt is only tested.
+
+## What's checked as it runs
+
+- Every player has five or six blind spots, and no green line seems to touch brick. The generator
+  checks each house and tries again until one passes. Its count of blind spots is proved right.
+- The scores are worked out in the house that has the game's number.
+- A saved game has at most five rounds and uses no die twice, or else it gives way to a new one.
 
 ## What's only tested
 
-- Everything that the page draws and says, including the timeline, the commentary, the totals, the
-  awards and the what-if. Page tests read these back, and compare them with rounds that were worked
-  out separately.
-- That the lines, shadows, captions and cards agree with the brick, as measured in a browser for a
-  few houses. Shadows and the room around green lines are also tested on a sample of all houses. The
-  browser's measurements leave out strokes, so that a brick's outline stays inside it was only seen
-  in pictures.
-- That saved games keep their scores. A test holds a checksum of 2,000 rounds, and fails if they
-  score differently, as a reminder to change `save_key`.
-- That the second person at a shared device is shown nothing of the first one's plan. Locked plans
-  are in the browser's storage, so someone with the developer tools could look.
-- That a house's rooms fill it and can all be reached. Its fairness is checked each time that one is
-  generated.
+- Everything that the page draws and says. Page tests read it back, and compare it with rounds that
+  were worked out separately. They compare every score and what-if of three whole games with acting
+  the rounds out. The commentary's words, who gets the blame, what a crash cost and the awards have
+  no proof behind them.
+- That all 9,999 numbers give a house, whose rooms fill it and can all be reached, which is fair, and
+  whose shadows and green lines agree with its brick. Each of them is tried.
+- That the page draws the brick's rectangles, and that the lines, shadows, captions and cards agree
+  with them, as measured in a browser for a few houses. The browser's measurements leave out strokes,
+  so that a brick's outline stays inside it was only seen in pictures.
+- That saved games keep their scores. A test holds a checksum of one game in every house, and fails
+  if they score differently, as a reminder to change `save_key`.
+- That whoever is planning is shown nothing of the others' plans. The tests compare the words, the
+  attributes and the position of every element that shows, at three stages of a turn in house 7. They
+  do so for the second and third person after two ways of playing the last round, and, as each hidden
+  plan takes all 24 values, for the third person and for someone who plays alone. They don't compare
+  pixels or sound. Locked plans are in the browser's storage, so someone with the developer tools
+  could look.
 - That the dice are even, and that a sharp rival beats a dozy one, which beats chance.
-- Saving, two tabs, dragging, touch and a phone's screen. Tests turn the sound on, but don't listen.
+- Saving, two tabs, a tab that has fallen behind, dragging, touch and a phone's screen. Tests turn
+  the sound on, but don't listen.
 
 ## The code
 
@@ -83,6 +113,7 @@ The proofs are about calls that return. That a round always ends is only tested.
 | session.stet | The game that's being played, and saving it |
 | views/ | The three screens, which are planning, replay and finale, and their parts |
 | sound.stet | A note for each gadget |
+| secrecy.tests, sight.tests | The tests that a page gives no plan away, and how they compare two pages |
 
 It uses Stet's look, icons, dialog and data table, and the dragging helper from extra/sortable. It
 leaves out Sortable's lists, since a die goes into one socket and not into an order. The timeline is a
