@@ -113,7 +113,7 @@ return, so that a house is always found and its dice dealt is only tested.
 | session.stet | The game that's being played, and saving it |
 | views/ | The three screens, which are planning, replay and finale, and their parts |
 | sound.stet | A note for each gadget |
-| secrecy.tests, sight.tests | The tests that a page gives no plan away, and how they compare two pages |
+| secrecy.tests, sight.tests | Tests that the page gives no plan away, by comparing two pages |
 
 It uses Stet's look, icons, dialog and data table, and the dragging helper from extra/sortable. It
 leaves out Sortable's lists, since a die goes into one socket and not into an order. The timeline is a

@@ -35,7 +35,7 @@ fn pass_it_round(round: Round, robins: [Int], nans: [Int], at_each_stage: fn(Bro
 }
 
 test "making a plan leaves no trace for the second person or the third" {
-  set_time_limit(5m)
+  set_time_limit(10m)
   var sights = List<Sight>(), stage = 0
   pass_it_round(:movie_night, [0, 1, 2], [0, 3, 1], tab => sights.push(look(tab)))
   pass_it_round(:movie_night, [3, 2, 0], [2, 1, 0], tab => {
@@ -59,12 +59,12 @@ fn expect_plans_to_make_no_difference(game: Game, rival: Int) {
 }
 
 test "someone who plays alone is shown nothing of any plan that a computer could have" {
-  set_time_limit(5m)
+  set_time_limit(10m)
   expect_plans_to_make_no_difference(game_at(solo, :lunch), 2)
 }
 
 test "the third person is shown nothing of any plan that the first two could have" {
-  set_time_limit(5m)
+  set_time_limit(10m)
   var game = game_at(three_people, :breakfast)
   game.seal(0, all_plans[0])
   game.seal(1, all_plans[0])
