@@ -54,3 +54,15 @@ test "you're warned of a number that a rival has too, or that you've used twice"
   assign(tab, [0, 3])
   expect tab.texts(css(".prompt")) == ["All set. The spare die sits this one out."]
 }
+
+test "a die that's lifted off its card and put back stays there" {
+  tab = rolled()
+  assign(tab, [0, 3, 1])
+  wait(1s)
+  tab.hover(css("#card-0 .die"))
+  tab.pointer_down()
+  tab.point_at(css("#card-0"), 100.0, 25.0)
+  expect tab.texts(css(".carried")) == ["3"]
+  tab.pointer_up()
+  expect waits(tab) == ["3", "9", "7"]
+}
