@@ -1,5 +1,6 @@
 import test_tabs { BrowserTab, css, wait }
 import ../helpers { assign, open_game, solo }
+import ../rules/game { Setup }
 
 with test_tabs
 
@@ -65,4 +66,63 @@ test "a die that's lifted off its card and put back stays there" {
   expect tab.texts(css(".carried")) == ["3"]
   tab.pointer_up()
   expect waits(tab) == ["3", "9", "7"]
+}
+
+// Drags the die at `from` until it's over `to`, and lets go, perhaps after calling the drag off.
+fn carry(tab: BrowserTab, from: Str, to: Str, is_called_off: Bool) {
+  wait(1s)
+  tab.hover(css(from))
+  tab.pointer_down()
+  tab.point_at(css("h1"), 5.0, 5.0)
+  box = tab.bounding_box(css(to))
+  origin = tab.bounding_box(css("h1"))
+  tab.point_at(css("h1"), box.x + box.width / 2.0 - origin.x, box.y + box.height / 2.0 - origin.y)
+  expect tab.count(css(".carried")) == 1
+  if is_called_off { tab.press("escape") }
+  tab.pointer_up()
+}
+
+test "a drag moves a die to the gadget that it's dropped on, and does nothing else to the plan" {
+  set_time_limit(3m)
+  tab = open_game(Setup { ..solo, number: 1 })
+  tab.click("Roll the dice")
+  faces = tab.texts(css(".rolled"))
+  expect Set.of(faces).size == 4
+  var plan = [0, 1, 2]
+  assign(tab, plan)
+  targets: [(Text, Int?); 6] = [
+    ("#card-0", 0), ("#card-2", 2), ("#gadget-0", 0),
+    ("#gadget-6", none), ("#die-0", none), ("#die-3", none),
+  ]
+  for from in ["#die-0", "#die-3", "#card-0 .die", "#card-2 .die"] {
+    for (to, place) in targets {
+      for is_called_off in [false, true] {
+        die = faces.find(tab.texts(css(from))[0]) else panic("that isn't one of the dice")
+        carry(tab, from, to, is_called_off)
+        if place is some(dropped_on) and not is_called_off {
+          if plan.find(die) is some(left) { plan[left] = plan[dropped_on] }
+          plan[dropped_on] = die
+        }
+
+        expect (from, to, waits(tab)) == (from, to, plan.map(placed => faces[placed]))
+        expect tab.count(css(".gadget-card[aria-pressed=true]")) == 0
+      }
+    }
+  }
+}
+
+test "after a drag, a click, a tap or a key still takes a die back" {
+  tab = rolled()
+  for way in ["click", "tap", "key"] {
+    carry(tab, "#die-3", "#card-1", false)
+    expect waits(tab) == ["9"]
+    wait(1s)
+    match way {
+      "click" => tab.click(css("#card-1 .die"))
+      "tap" => tab.tap(css("#card-1 .die"))
+      else => tab.press_in(css("#card-1"), "enter")
+    }
+
+    expect waits(tab).is_empty()
+  }
 }
