@@ -11,6 +11,10 @@ import ./die { DieFace }
 import ./gadget_card { GadgetFacts }
 
 pub view Bench(dealt: Deal, seat: Seat, edit hand: Hand, edit inspected: Gadget?) {
+  // Whether the latest press became a drag. If that ends on the card where it began, the browser
+  // sends a click too, which mustn't take the die back.
+  var was_dragged = false
+
   live roll = dealt.rolls[seat]
   live drag = dragging.drag<Die>(
     on.lift: lift(value),
@@ -19,7 +23,14 @@ pub view Bench(dealt: Deal, seat: Seat, edit hand: Hand, edit inspected: Gadget?
     on.cancel: @hand.let_go(),
   )
 
+  // The card under the die doesn't hear of this press.
+  fn grab(die: Die, press: EventHandle) {
+    @was_dragged = false
+    @drag.begin(die, press, on_handle: true)
+  }
+
   fn lift(die: Die) {
+    @was_dragged = true
     @hand.let_go()
     @hand.tap_die(die)
   }
@@ -47,7 +58,7 @@ pub view Bench(dealt: Deal, seat: Seat, edit hand: Hand, edit inspected: Gadget?
           aria-label="Die showing {@roll[die]}"
           aria-pressed={@hand.chosen == :die(die)}
           autofocus={die == 0}
-          on.pointerdown={@drag.begin(die, event.handle, on_handle: true)}
+          on.pointerdown={grab(die, event.handle)}
           on.click={@hand.tap_die(die)}
         >
           <DieFace face={@roll[die]}/>
@@ -68,17 +79,17 @@ pub view Bench(dealt: Deal, seat: Seat, edit hand: Hand, edit inspected: Gadget?
       on.pointerenter={@inspected = gadget}
       on.pointerleave={if not event.touch { @inspected = none }}
       on.focus={@inspected = gadget}
-      on.click={@hand.tap_gadget(place)}
+      on.pointerdown={@was_dragged = false}
+      on.click={
+        is_key = event.click_count == 0
+        if is_key or not @was_dragged { @hand.tap_gadget(place) }
+      }
     >
       <GadgetFacts dealt={dealt} gadget={gadget}/>
       <span class="socket" class.inviting={@hand.chosen is :die(_)}>
         if @hand.placed[place] is some(die) {
           <span class="sr-only">"waits "</span>
-          <DieFace
-            key={die}
-            face={@roll[die]}
-            on.pointerdown={@drag.begin(die, event.handle, on_handle: true)}
-          />
+          <DieFace key={die} face={@roll[die]} on.pointerdown={grab(die, event.handle)}/>
         } else {
           "wait"
         }

@@ -113,12 +113,13 @@ test "a drag moves a die to the gadget that it's dropped on, and does nothing el
 
 test "after a drag, a click, a tap or a key still takes a die back" {
   tab = rolled()
-  for way in ["click", "tap", "key"] {
+  for way in ["card", "die", "tap", "key"] {
     carry(tab, "#die-3", "#card-1", false)
     expect waits(tab) == ["9"]
     wait(1s)
     match way {
-      "click" => tab.click(css("#card-1 .die"))
+      "card" => tab.click(css("#card-1"))
+      "die" => tab.click(css("#card-1 .die"))
       "tap" => tab.tap(css("#card-1 .die"))
       else => tab.press_in(css("#card-1"), "enter")
     }
