@@ -119,3 +119,13 @@ test "once both people have planned, each one's dice are played" {
   expect tab.texts(css(".scoreboard dt")) == ["Robin", "Nan", "Theo"]
   expect tab.texts(css(".total")) == ["4", "2", "3"] and tab.count(css(".what-if")) == 2
 }
+
+test "a die stays on a gadget in the house when Enter is held down" {
+  tab = rolled()
+  tab.click("Die showing 9")
+  tab.focus("Your car")
+  tab.key_down("enter")
+  tab.key_repeat("enter")
+  tab.key_up("enter")
+  expect waits(tab) == ["9"]
+}
