@@ -129,3 +129,26 @@ test "a die stays on a gadget in the house when Enter is held down" {
   tab.key_up("enter")
   expect waits(tab) == ["9"]
 }
+
+// Holds a key on a die, a card or a gadget, and returns what has become of the plan.
+fn after_holding(tab: BrowserTab, target: Str, key: Str, repeats: Int) -> List<Text> {
+  tab.reload()
+  tab.click("Roll the dice")
+  assign(tab, [0])
+  tab.click("Die showing 9")
+  tab.focus(css(target))
+  tab.key_down(key)
+  for _ in 0..repeats { tab.key_repeat(key) }
+  tab.key_up(key)
+  waits(tab) + tab.texts(css(".prompt"))
+}
+
+test "a key that's held down counts once, on every kind of control that makes a plan" {
+  set_time_limit(2m)
+  tab = open_game(solo)
+  for target in ["#die-1", "#card-0", "#card-1", "#gadget-0", "#gadget-1"] {
+    once = after_holding(tab, target, "enter", 0)
+    expect once != ["3", "Which gadget should wait 9?"]
+    for key in ["enter", "space"] { expect after_holding(tab, target, key, 1) == once }
+  }
+}
