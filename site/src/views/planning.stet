@@ -44,8 +44,8 @@ pub view Planning(dealt: Deal, round: Round, seat: Seat) {
           on.pointerleave={if not event.touch { @inspected = none }}
           on.focus={@inspected = gadget}
           on.click={tap(gadget)}
-          on.keydown.enter={tap(gadget)}
-          on.keydown.space.prevent={tap(gadget)}
+          on.keydown.enter={if not event.repeat { tap(gadget) }}
+          on.keydown.space.prevent={if not event.repeat { tap(gadget) }}
         >
           if seats.owner(gadget) == seat and @hand.placed[seats.place_of(gadget)] is some(die) {
             <DieFace face={dealt.rolls[seat][die]} x="8" y="-42" width="38" height="38"/>
