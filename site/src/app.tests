@@ -1,8 +1,8 @@
 import json
 import test_tabs { BrowserTab, css, open_blank_tab, open_tab, wait }
-import ./helpers { assign, open_breakfast, open_game, solo }
+import ./helpers { assign, open_breakfast, open_game, open_saved, solo }
 import ./rules/deal { all_plans }
-import ./rules/game { Game, game_at, save_key }
+import ./rules/game { Game, Setup, finished, game_at, save_key }
 
 with test_tabs
 
@@ -93,6 +93,16 @@ test "a tab that has fallen behind can't skip a round that it hasn't shown" {
   tab.click("Next round")
   expect tab.stored(:local, save_key) == json.encode(at_lunch)
   expect tab.texts(css("[aria-current=step]")) == ["Lunch"] and tab.is_disabled("Next round")
+}
+
+test "a tab that's still on the last game's result can't wipe out the next game" {
+  set_time_limit(2m)
+  tab = open_saved(finished(solo))
+  next = game_at(Setup { ..solo, number: 9 }, :dinner)
+  move_on_unheard(tab, next)
+  tab.click("Play again in a new house")
+  expect tab.stored(:local, save_key) == json.encode(next)
+  expect tab.texts(css("[aria-current=step]")) == ["Dinner"]
 }
 
 test "a saved game that's damaged, or uses a die twice, gives way to a new one" {

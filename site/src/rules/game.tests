@@ -15,6 +15,13 @@ pub fn game_at(setup: Setup, round: Round) -> Game {
   game
 }
 
+pub fn finished(setup: Setup) -> Game {
+  var game = game_at(setup, :movie_night)
+  while game.turn() is some(seat) { game.seal(seat, all_plans[seat]) }
+  game.advance()
+  game
+}
+
 // The same game, but for the plans that are still secret. Over 24 shifts, each takes every value.
 pub fn with_other_secrets(take game: Game, shift: Int) -> Game {
   for seat in 0..3 {
