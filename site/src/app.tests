@@ -105,6 +105,45 @@ test "a tab that's still on the last game's result can't wipe out the next game"
   expect tab.texts(css("[aria-current=step]")) == ["Dinner"]
 }
 
+type Move = lock_in | move_on | play_again | move_in
+
+// Opens a game in which this move is one click away, and returns what to click.
+fn about_to(move: Move) -> (BrowserTab, Text) {
+  match move {
+    :lock_in => {
+      tab = open_game(solo)
+      tab.click("Roll the dice")
+      assign(tab, [0, 3, 1])
+      (tab, "Everyone talk!")
+    }
+    :move_on => {
+      tab = open_breakfast()
+      tab.click("Skip to the end")
+      (tab, "Next round")
+    }
+    :play_again => (open_saved(finished(solo)), "Play again in a new house")
+    :move_in => {
+      tab = open_game(solo)
+      tab.click("New game")
+      (tab, "Move in")
+    }
+  }
+}
+
+test "every move is saved, unless it would change a game that its tab hasn't shown" {
+  set_time_limit(3m)
+  for move in Move.all {
+    for newer in [none, some(game_at(solo, :teatime)), some(Game(Setup { ..solo, number: 9 }))] {
+      (tab, button) = about_to(move)
+      if newer is some(game) { move_on_unheard(tab, game) }
+      before = tab.stored(:local, save_key)
+      tab.click(button)
+      expect (move, tab.stored(:local, save_key) == before) == (move, newer is not none)
+      tab.close()
+    }
+  }
+}
+
 test "a saved game that's damaged, or uses a die twice, gives way to a new one" {
   setup = `"setup":{"number":7,"players":["person","person","person"]},"earlier":[]`
   for (sealed, is_sound) in [("[0,1,2]", true), ("[0,0,2]", false), ("[0,1", false)] {
