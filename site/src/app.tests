@@ -184,6 +184,24 @@ test "the game goes on when the browser can't save it" {
   expect tab.is_visible("Skip to the end")
 }
 
+test "a new game can be started when the browser can't save it, or can't read the last one" {
+  set_time_limit(2m)
+  for is_full in [true, false] {
+    tab = open_game(solo)
+    if is_full { tab.set_storage_full(true) } else { tab.store(:local, save_key, "damaged") }
+    for (number, dice) in [("1", "1 4 10 11"), ("2", "2 2 7 9")] {
+      tab.click("New game")
+      tab.type(css("dialog input"), number)
+      tab.click("Move in")
+      tab.click("Roll the dice")
+      expect tab.texts(css(".rolled")).join(" ") == dice
+    }
+
+    tab.set_storage_full(false)
+    tab.close()
+  }
+}
+
 test "sound starts off, plays through a round, and is remembered" {
   tab = open_breakfast()
   expect tab.attribute("Sound", "aria-pressed") == "false"

@@ -29,18 +29,18 @@ task keep_first_game {
   if @current == @first_game and not @saved.is_unreadable { @saved.set(@first_game) }
 }
 
+// Every move goes through here. If another tab has just moved the game on, this one catches up
+// instead, so that nobody changes a game that they haven't been shown.
+fn change(make_move: pure fn(edit Game)) {
+  seen = @current
+  @saved.change(it => if it == seen { make_move(edit it) })
+}
+
 pub fn start(chosen: Setup) {
-  @saved.set(Game(chosen))
+  change(game => game = Game(chosen))
   @games_started += 1
 }
 
-// Each of these changes the game only if another tab hasn't just moved it on.
-pub fn seal(seat: Seat, plan: Plan) {
-  seen = @current
-  @saved.change(it => if it == seen { it.seal(seat, plan) })
-}
+pub fn seal(seat: Seat, plan: Plan) { change(game => game.seal(seat, plan)) }
 
-pub fn advance() {
-  seen = @current
-  @saved.change(it => if it == seen { it.advance() })
-}
+pub fn advance() { change(game => game.advance()) }
