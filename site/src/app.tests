@@ -158,6 +158,16 @@ test "a saved game that's damaged, or uses a die twice, gives way to a new one" 
   }
 }
 
+test "a saved game that lacks a computer's plan gives way, and nobody is asked to make it" {
+  setup = `"setup":{"number":7,"players":["person",{"computer":"dozy"},"person"]},"earlier":[]`
+  for (nans, button) in [(`{"dice":[0,1,2]}`, "I’m Theo"), ("null", "Roll the dice")] {
+    tab = open_blank_tab(browser: nans)
+    tab.store(:local, save_key, "\{{setup},\"sealed\":[\{\"dice\":[0,1,2]},{nans},null]}")
+    tab.visit("/")
+    expect tab.texts(css(".go")) == [button]
+  }
+}
+
 // These plans scored 5, 3 and 1 at breakfast, in what was house 7 when they were saved.
 test "a game that was saved under an earlier name gives way, and isn't scored again" {
   setup = `"setup":{"number":7,"players":["person",{"computer":"dozy"},{"computer":"sharp"}]}`
