@@ -64,6 +64,9 @@ pub fn Game.turn(self) -> Seat? {
       and every before in 0..seat { @sealed[before] is not none }
   }
 
+  // Nobody is ever asked to choose a computer's dice.
+  claim if result is some(seat) { @setup.players[seat] == :person }
+
   // A game can't get stuck. Until it's over, either it's someone's turn or the round can be played.
   claim if @round() is not none { (result is none) == (@revealed() is not none) }
 
