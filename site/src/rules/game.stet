@@ -18,6 +18,9 @@ pub type Game {
   sealed: [Plan?; seat_count],
 }
   claim @earlier.size <= Round.all.size
+  // Until the game is over, every computer's plan is in.
+  claim @earlier.size == Round.all.size
+    or every seat, player in @setup.players { player == :person or @sealed[seat] is not none }
 
 pub Game is Json
 
