@@ -44,3 +44,10 @@ test "whoever is said to be behind brick really is" (
     )
   }
 }
+
+test "in a dead heat with a message that's just as long, it's the movie that's ruined" {
+  plans = [Plan { dice: [1, 0, 2] }, Plan { dice: [1, 2, 0] }, Plan { dice: [1, 2, 3] }]
+  aired = Broadcast(Deal(house.generate(2567), :movie_night), plans)
+  expect aired.bursts[aired.dealt.house.find(:toaster)] == aired.bursts[aired.dealt.house.find(:tv)]
+  expect headline(aired) == "The toaster ruined the movie"
+}
