@@ -1,6 +1,7 @@
+import random
 import ./air { Wait }
 import ./broadcast { example }
-import ./deal { Deal, Plan, Plans, Round }
+import ./deal { Deal, Plan, Plans, Round, all_plans }
 import ./house { HouseNumber }
 
 const solo = Setup { number: 7, players: [:person, :computer(:dozy), :computer(:sharp)] }
@@ -50,4 +51,24 @@ test "in a dead heat with a message that's just as long, it's the movie that's r
   aired = Broadcast(Deal(house.generate(2567), :movie_night), plans)
   expect aired.bursts[aired.dealt.house.find(:toaster)] == aired.bursts[aired.dealt.house.find(:tv)]
   expect headline(aired) == "The toaster ruined the movie"
+}
+
+test "a lost movie names its round, unless it was the TV that cut in" {
+  set_time_limit(2m)
+  var rng = random.new(2), ruined = 0
+  for number in 1..=300 {
+    home = house.generate(number)
+    tv = home.find(:tv)
+    for round in Round.all {
+      plans = [all_plans[rng.below(24)], all_plans[rng.below(24)], all_plans[rng.below(24)]]
+      aired = Broadcast(Deal(home, round), plans)
+      has_cut_in = aired.bursts.any(other => other.start < aired.bursts[tv].start < other.end())
+      is_ruined =
+        aired.dealt.messages[tv].topic == "the movie" and aired.points(tv) == 0 and not has_cut_in
+      expect (number, headline(aired).ends_with(" ruined the movie")) == (number, is_ruined)
+      ruined += Int(is_ruined)
+    }
+  }
+
+  expect ruined > 200
 }
