@@ -23,7 +23,7 @@ pub fn entries(setup: Setup, aired: Broadcast) -> List<Entry> {
   told.sorted_by(entry => entry.slot)
 }
 
-// A round is named after its costliest crash, unless one of them ruined the movie.
+// A round is named after its costliest crash, unless another gadget ruined the movie.
 pub fn headline(aired: Broadcast) -> Text {
   crashes = aired.crashes()
   worst = crashes.first_where(crash => ruins_movie(aired, crash))
@@ -33,7 +33,11 @@ pub fn headline(aired: Broadcast) -> Text {
 }
 
 fn ruins_movie(aired: Broadcast, crash: Crash) -> Bool {
-  victim(aired, crash) is some(gadget) and aired.dealt.messages[gadget].topic == "the movie"
+  victim(aired, crash) is some(gadget) and has_movie(aired, gadget)
+}
+
+fn has_movie(aired: Broadcast, gadget: Gadget) -> Bool {
+  aired.dealt.messages[gadget].topic == "the movie"
 }
 
 fn tell_delivery(aired: Broadcast, gadget: Gadget) -> Entry {
@@ -59,11 +63,12 @@ fn tell_crash(setup: Setup, aired: Broadcast, crash: Crash) -> Entry {
 }
 
 // The gadget whose message a crash is remembered for. That's the longest one that was cut off, or
-// in a dead heat the longest of all. There's none if all that was cut off was lost already.
+// in a dead heat the longest of all, and the movie before another as long. There's none if all that
+// was cut off was lost already.
 fn victim(aired: Broadcast, crash: Crash) -> Gadget? {
   candidates = aired.casualties(crash)
     .filter(gadget => crash.interrupted.is_empty() or crash.interrupted.has(gadget))
-  candidates.min_by(gadget => -aired.bursts[gadget].length)
+  candidates.min_by(gadget => (-aired.bursts[gadget].length, not has_movie(aired, gadget)))
 }
 
 pub fn culprits(aired: Broadcast, crash: Crash) -> List<Gadget> {
