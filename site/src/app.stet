@@ -44,9 +44,9 @@ view Page() {
 // The keys start a screen afresh whenever the game moves on, even if another tab moved it.
 view Screen() {
   if session.round is some(round) and session.dealt is some(dealt) {
-    if session.current.turn() is some(seat) {
+    if session.turn is some(seat) {
       <Planning key={(session.setup, round, seat)} dealt={dealt} round={round} seat={seat}/>
-    } else if session.current.revealed() is some(plans) {
+    } else if session.revealed is some(plans) {
       <Replay key={(session.setup, round, plans)} aired={Broadcast(dealt, plans)}/>
     }
   } else {

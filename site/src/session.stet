@@ -14,10 +14,16 @@ pub var games_started = 0
 
 live saved = storage.slot(save_key, @first_game)
 
-pub live current = @saved.value
+// The views aren't given the game itself, since they could read the secret plans out of it: as JSON,
+// or by locking in a plan for everyone else in a copy.
+live current = @saved.value
+
 pub live setup = @current.setup
 pub live home = house.generate(@setup.number)
 pub live round = @current.round()
+pub live turn = @current.turn()
+pub live is_last_turn = @turn is some(seat) and @current.is_last_to_plan(seat)
+pub live revealed = @current.revealed()
 pub live dealt = @round.map(round => Deal(@home, round))
 pub live history = standings.history(@home, @current)
 pub live totals = standings.totals(@history)

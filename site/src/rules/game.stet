@@ -14,7 +14,7 @@ pub type Game {
   pub readonly setup: Setup,
   // The plans of the rounds before this one.
   pub readonly earlier: List<Plans>,
-  // This round's plans, which other files can only read through `revealed`.
+  // This round's plans. They're given out by `revealed`, and are in the JSON that's saved.
   sealed: [Plan?; seat_count],
 }
   claim @earlier.size <= Round.all.size

@@ -102,7 +102,7 @@ pub view Bench(dealt: Deal, seat: Seat, edit hand: Hand, edit inspected: Gadget?
     on.click={if @hand.plan() is some(plan) { session.seal(seat, plan) }}
   >
     <Icon name={icons.wifi}/>
-    if session.current.is_last_to_plan(seat) { "Everyone talk!" } else { "Lock in and pass it on" }
+    if session.is_last_turn { "Everyone talk!" } else { "Lock in and pass it on" }
   </button>
   if @drag.is_lifted and @hand.chosen is :die(die) {
     <div
