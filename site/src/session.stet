@@ -14,8 +14,8 @@ pub var games_started = 0
 
 live saved = storage.slot(save_key, @first_game)
 
-// The views aren't given the game itself, since they could read the secret plans out of it: as JSON,
-// or by locking in a plan for everyone else in a copy.
+// The views aren't given the game itself, since they could read the secret plans out of it: as
+// JSON, or by locking in a plan for everyone else in a copy.
 live current = @saved.value
 
 pub live setup = @current.setup

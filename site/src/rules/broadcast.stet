@@ -160,6 +160,14 @@ pub fn Broadcast.crash_at(self, slot: Int) -> Crash? {
 
 // The messages that this crash spoiled, leaving out any that an earlier one already had.
 pub fn Broadcast.casualties(self, crash: Crash) -> List<Gadget> {
+  claim every gadget: Gadget {
+    result.has(gadget)
+      == (@bursts[gadget].covers(crash.slot)
+        and every earlier in @bursts[gadget].start..crash.slot {
+          not @is_overlapped(gadget, earlier)
+        })
+  }
+
   @talkers(crash.slot).filter(gadget => not @was_spoiled_before(gadget, crash.slot))
 }
 
@@ -177,6 +185,7 @@ pub fn Broadcast.cost(self, crash: Crash) -> Int {
 
 pub fn Broadcast.crashes(self) -> List<Crash> {
   claim every crash in result { @crash_at(crash.slot) == crash }
+  claim every i in 1..result.size { result[i - 1].slot < result[i].slot }
   claim every slot: Int {
     if @crash_at(slot) is some(crash) { result.has(crash) }
   }

@@ -44,6 +44,8 @@ pub fn winners(scores: [Int]) -> List<Seat> {
     result.has(seat) == scores.all(other => other <= scores[seat])
   }
 
+  claim every i in 1..result.size { result[i - 1] < result[i] }
+
   var best = List<Seat>()
   for seat, score in scores {
     if scores.all(other => other <= score) { best.push(seat) }
@@ -76,6 +78,13 @@ fn points_talked_over(aired: Broadcast, gadget: Gadget) -> Int {
 
 // This is none if no gadget has done anything to deserve it.
 pub fn holder(rounds: [Broadcast], award: Award) -> Gadget? {
+  claim every gadget: Gadget {
+    tally(rounds, award, gadget)
+      <= if result is some(best) { tally(rounds, award, best) } else { 0 }
+  }
+
+  claim if result is some(best) { tally(rounds, award, best) > 0 }
+
   best = try seats.all_gadgets.min_by(gadget => -tally(rounds, award, gadget))
   if tally(rounds, award, best) > 0 { best } else { none }
 }
