@@ -20,6 +20,12 @@ test "the gadgets and the brick are drawn where the rules have them" {
     }
 
     expect tab.attribute(css(".brick[transform='{placed}']"), "width") == "{wall.to - wall.from}"
+
+    // Half of a stroke is outside its rectangle, which brings this one just to the brick's edges.
+    outline = css(".brick-outline[transform='{placed}']")
+    expect ["x", "y", "width", "height", "stroke-width"].map(
+      name => tab.attribute(outline, name) else ""
+    ) == ["1", "-7", "{wall.to - wall.from - 2}", "14", "2"]
   }
 }
 
