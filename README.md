@@ -12,6 +12,24 @@ only been tried in Chromium. It needs Node 22.15 or later to run and to test.
     stet prove          # proves its claims
     stet release        # writes the site to site/dist
 
+## Questions for the owner
+
+The brief doesn't settle these. Each says what the game does today, and what it could do instead.
+
+- **Should a house's number settle the computers' plans?** It lets friends compare scores, but someone
+  who plays a number twice, or in a private window, knows what's coming. They could be drawn afresh.
+- **Should locked plans survive a reload?** They do, so on a shared device anyone with the developer
+  tools can read them. If they weren't saved, a reload would send the round back to its first turn.
+- **Should dice that aren't locked in survive one?** They don't, so a reload loses a half-made plan.
+  Saving it would put one more secret in the browser's storage.
+- **Should New game ask first?** Move in replaces a game that's under way, with no warning or undo.
+- **Who gets an award that's tied?** It goes to the earliest gadget, and so favors the first seat. With
+  random plans, the star is tied in about one game in seven. It could be shared, as a win is.
+- **Is a gadget a menace for being cut off?** The award counts every message that it overlapped, so in
+  about one game in a hundred it goes to one that was never blamed. It could count only those it began.
+- **Is it the movie's story when the TV cuts in?** The movie is lost, but the round is named after its
+  costliest crash, as on about one movie night in four. It could say that the TV ruined its own movie.
+
 ## How to play
 
 1. Roll four twelve-sided dice. Everyone sees everyone's dice.
@@ -40,6 +58,8 @@ The brief left these details open, so they were decided here.
   scores, and someone who plays a number twice knows what's coming.
 - A round that's been played never changes its score. If a new version of the page would score saved
   games differently, they give way to a new game.
+- Tabs share one game. In a tab that has fallen behind, any move just shows the newer game, even
+  starting another.
 
 ## What's proved
 
@@ -52,22 +72,24 @@ The brief left these details open, so they were decided here.
   is that outcome.
 - **Totals.** Each finished round counts once, with its own dice and the plans that were made, and a
   total is the sum of those rounds. During playback a player gains the points of the messages that
-  are over, and moving on adds just what the whole round scored. Those with the most points all win.
+  are over, and moving on adds just what the whole round scored. Those with the most points all win,
+  and no gadget has a higher tally than the one that holds an award.
 - **A round ends.** Once the dice are dealt, a computer always finds a plan, and any three plans play
   out within 66 slots. Neither can hang or panic.
 - **The timeline.** In each slot, a gadget's count, hold, talk or overlap is the one that the rules
-  give. Every crash is listed, with just the gadgets that were in it, and none that cut in could hear
-  those that it cut off.
+  give. Every crash is listed once, in order, with just the gadgets that were in it, and none that cut
+  in could hear those that it cut off. It's said to spoil just the messages that were whole until then.
 - **The what-if.** It changes only that player's plan and scores more, and no plan would beat it. If
   there's none, no plan would have scored more.
 - **Hearing.** Two gadgets hear each other just when no point of the line between them is on a brick
   wall's rectangle, and that goes both ways.
 - **Fairness.** Every player is dealt one message of each of the round's lengths.
 - **Secrecy.** A computer's plan is worked out from the game's setup and the round alone, before any
-  person plans. Locking in a plan changes nobody else's, and can't be done twice. The game gives the
-  plans out to be played only once all three are in. Until then, the round and whose turn it is don't
-  depend on what anyone chose.
-- **Dice.** No die is ever on two gadgets. Putting one down changes no other gadget, except to swap.
+  person plans, and nobody is asked to plan for it. Locking in a plan changes nobody else's, and can't
+  be done twice. The game gives the plans out to be played only once all three are in. Until then, the
+  round and whose turn it is don't depend on what anyone chose.
+- **Dice.** No die is ever on two gadgets. Putting one down changes no other gadget, except to swap,
+  and nor does taking one back.
 
 ### Where the proofs stop
 
@@ -75,24 +97,29 @@ The proofs are about site/src/rules. None says what a view draws, or that sessio
 pass those rules the right house, round and seat. Apart from "A round ends", they're about calls that
 return, so that a house is always found and its dice dealt is only tested.
 
+Code that holds a whole `Game` can still read its secret plans, from its JSON or by finishing the round
+in a copy. So session.stet keeps it from the views. No claim stops a view from reading the browser's
+storage, or from working a computer's plan out again. That's left to the tests of secrecy.
+
 ## What's checked as it runs
 
 - Every player has five or six blind spots, and no green line seems to touch brick. The generator
   checks each house and tries again until one passes. Its count of blind spots is proved right.
 - The scores are worked out in the house that has the game's number.
-- A saved game has at most five rounds and uses no die twice, or else it gives way to a new one.
+- A saved game has at most five rounds, uses no die twice and lacks no computer's plan, or else it
+  gives way to a new one.
 
 ## What's only tested
 
 - Everything that the page draws and says. Page tests read it back, and compare it with rounds that
   were worked out separately. They compare every score and what-if of three whole games with acting
-  the rounds out. The commentary's words, who gets the blame, what a crash cost and the awards have
-  no proof behind them.
+  the rounds out. The commentary's words, who gets the blame, the sum that a crash cost and the
+  awards' tallies have no proof behind them.
 - That all 9,999 numbers give a house, whose rooms fill it and can all be reached, which is fair, and
   whose shadows and green lines agree with its brick. Each of them is tried.
 - That the page draws the brick's rectangles, and that the lines, shadows, captions and cards agree
   with them, as measured in a browser for a few houses. The browser's measurements leave out strokes,
-  so that a brick's outline stays inside it was only seen in pictures.
+  so that a brick's outline stays inside it is tested by its attributes alone.
 - That saved games keep their scores. A test holds a checksum of one game in every house, and fails
   if they score differently, as a reminder to change `save_key`.
 - That whoever is planning is shown nothing of the others' plans. The tests compare the words, the
@@ -102,8 +129,8 @@ return, so that a house is always found and its dice dealt is only tested.
   pixels or sound. Locked plans are in the browser's storage, so someone with the developer tools
   could look.
 - That the dice are even, and that a sharp rival beats a dozy one, which beats chance.
-- Saving, two tabs, a tab that has fallen behind, dragging, touch and a phone's screen. Tests turn
-  the sound on, but don't listen.
+- Saving, two tabs, a tab that has fallen behind, dragging, held keys, touch and a phone's screen.
+  Tests turn the sound on, but don't listen.
 
 ## The code
 
