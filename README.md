@@ -12,24 +12,6 @@ only been tried in Chromium. It needs Node 22.15 or later to run and to test.
     stet prove          # proves its claims
     stet release        # writes the site to site/dist
 
-## Questions for the owner
-
-The brief doesn't settle these. Each says what the game does today, and what it could do instead.
-
-- **Should a house's number settle the computers' plans?** It lets friends compare scores, but someone
-  who plays a number twice, or in a private window, knows what's coming. They could be drawn afresh.
-- **Should locked plans survive a reload?** They do, so on a shared device anyone with the developer
-  tools can read them. If they weren't saved, a reload would send the round back to its first turn.
-- **Should dice that aren't locked in survive one?** They don't, so a reload loses a half-made plan.
-  Saving it would put one more secret in the browser's storage.
-- **Should New game ask first?** Move in replaces a game that's under way, with no warning or undo.
-- **Who gets an award that's tied?** It goes to the earliest gadget, and so favors the first seat. With
-  random plans, the star is tied in about one game in seven. It could be shared, as a win is.
-- **Is a gadget a menace for being cut off?** The award counts every message that it overlapped, so in
-  about one game in a hundred it goes to one that was never blamed. It could count only those it began.
-- **Is it the movie's story when the TV cuts in?** The movie is lost, but the round is named after its
-  costliest crash, as on about one movie night in four. It could say that the TV ruined its own movie.
-
 ## How to play
 
 1. Roll four twelve-sided dice. Everyone sees everyone's dice.
@@ -39,7 +21,7 @@ The brief doesn't settle these. Each says what the game does today, and what it 
    would have done.
 
 There are five rounds, from breakfast to movie night, and the most points wins. The browser keeps the
-game between visits, but not dice that you haven't locked in.
+game between visits.
 
 ## The rules
 
@@ -56,8 +38,26 @@ The brief left these details open, so they were decided here.
   five or six blind spots between them, and a tie for the most points is a shared win.
 - A house's number settles its rooms, its dice and the computers' plans. So friends can compare
   scores, and someone who plays a number twice knows what's coming.
+- Locked plans survive a reload, although anyone with the browser's developer tools can then read
+  them. Dice that aren't locked in don't survive one.
+- A game is under way from the moment that any person locks in a plan until the final result is shown.
+  While it is, New game says "This ends your game in house 7, which is at Lunch.", with the real number
+  and round, and its button reads "End it and move in". Cancel leaves the game as it was.
+- There are three awards. The star's tally is the points that a gadget delivered, and the most
+  patient's is the slots for which it held back. Every gadget with the highest tally shares the award,
+  wherever its owner sits, and they're shown in the order of the timeline's lanes. An award isn't given
+  if the highest tally is 0.
+- The menace is the one that does the harm. In the slot in which a gadget starts to talk, its tally
+  gains the length of each other message that's spoiled in that slot and was whole until then, whoever
+  owns it. Gadgets that start together count each other, and each gets the full amount. A gadget gains
+  nothing for its own message, for one that was already lost, or for being cut off.
+- A round's name speaks of the movie just when the movie was lost in that round, which needn't be
+  movie night. Otherwise it's named after its costliest crash. If the TV starts the movie while another
+  gadget is already talking, that crash and the round are "The TV ruined its own movie", even if others
+  start with the TV, or what it cuts in on was already lost.
 - A round that's been played never changes its score. If a new version of the page would score saved
-  games differently, they give way to a new game.
+  games differently, they give way to a new game. Awards and names aren't saved, so a finished game
+  shows them by today's rules.
 - Tabs share one game. In a tab that has fallen behind, any move just shows the newer game, even
   starting another.
 
