@@ -36,7 +36,7 @@ test "a house that doesn't exist is refused, and Cancel keeps the game" {
   for number in ["", "0", "10000", "seven"] {
     tab.type(css("dialog input"), number)
     tab.press("enter")
-    expect tab.is_disabled("Move in")
+    expect tab.is_disabled("End it and move in")
   }
 
   tab.click("Cancel")
@@ -105,7 +105,7 @@ test "a tab that's still on the last game's result can't wipe out the next game"
   expect tab.texts(css("[aria-current=step]")) == ["Dinner"]
 }
 
-type Move = lock_in | move_on | play_again | move_in
+type Move = lock_in | move_on | play_again | move_in | end_it
 
 // Opens a game in which this move is one click away, and returns what to click.
 fn about_to(move: Move) -> (BrowserTab, Text) {
@@ -126,6 +126,11 @@ fn about_to(move: Move) -> (BrowserTab, Text) {
       tab = open_game(solo)
       tab.click("New game")
       (tab, "Move in")
+    }
+    :end_it => {
+      tab = open_saved(game_at(solo, :lunch))
+      tab.click("New game")
+      (tab, "End it and move in")
     }
   }
 }

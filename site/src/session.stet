@@ -23,6 +23,7 @@ pub live home = house.generate(@setup.number)
 pub live round = @current.round()
 pub live turn = @current.turn()
 pub live is_last_turn = @turn is some(seat) and @current.is_last_to_plan(seat)
+pub live is_under_way = @current.is_under_way()
 pub live revealed = @current.revealed()
 pub live dealt = @round.map(round => Deal(@home, round))
 pub live history = standings.history(@home, @current)

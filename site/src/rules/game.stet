@@ -47,6 +47,7 @@ fn opening_plans(setup: Setup, round: Round) -> [Plan?; seat_count] {
 pub fn Game.new(setup: Setup) -> Game {
   claim result.setup == setup and result.earlier.is_empty()
   claim result.sealed == opening_plans(setup, :breakfast)
+  claim not result.is_under_way()
 
   Game { setup, earlier: [], sealed: opening_plans(setup, :breakfast) }
 }
@@ -79,6 +80,31 @@ pub fn Game.turn(self) -> Seat? {
 
 pub fn Game.is_last_to_plan(self, seat: Seat) -> Bool {
   @sealed.find_last_where(plan => plan is none) == seat
+}
+
+// A game is under way from a person's first plan until the final result. The computers' plans are
+// in from the start, so they don't count.
+pub fn Game.is_under_way(self) -> Bool {
+  spec has_person_planned = any seat: Seat {
+    @setup.players[seat] == :person and @sealed[seat] is not none
+  }
+
+  claim result == (@earlier.size < 5 and (@earlier.size > 0 or has_person_planned))
+
+  if @round() is none { return false }
+  not @earlier.is_empty()
+    or seats.all_seats.any(seat => @setup.players[seat] == :person and @sealed[seat] is not none)
+}
+
+// From the moment that a plan is locked in, no move but the last leaves a game without its warning.
+pub fn stays_under_way(take game: Game, seat: Seat, plan: Plan) -> Bool {
+  claim result
+
+  if game.turn() != seat and not game.is_under_way() { return true }
+  game.seal(seat, plan)
+  if not game.is_under_way() { return false }
+  game.advance()
+  game.is_under_way() == (game.round() is not none)
 }
 
 // Takes a seat's plan, if it's that seat's turn. A plan can't be changed once it's in.
@@ -115,6 +141,7 @@ pub proof fn plans_stay_secret(one: Game, other: Game, seat: Seat) {
 
   claim one.round() == other.round() and one.turn() == other.turn()
   claim one.is_last_to_plan(seat) == other.is_last_to_plan(seat)
+  claim one.is_under_way() == other.is_under_way()
   claim one.revealed() is none and other.revealed() is none
 }
 

@@ -1,3 +1,3 @@
-h2 { margin: 0 }
+h2, .alert { margin: 0 }
 .sitters { display: grid; gap: 8px }
 b { color: var(--seat) }

@@ -34,6 +34,11 @@ pub view NewGameDialog(on.close) {
   <dialog.Dialog aria-label="New game" on.close={on.close()}>
     <form on.submit={start()}>
       <h2>"New game"</h2>
+      if session.is_under_way and session.round is some(round) {
+        <p class="alert warning" role="alert">
+          "This ends your game in house {session.setup.number}, which is at {round.title}."
+        </p>
+      }
       <div class="sitters">
         for seat in 0..seat_count {
           <label class="seat-{seat}">
@@ -59,7 +64,8 @@ pub view NewGameDialog(on.close) {
       <footer>
         <button type="button" on.click={on.close()}>"Cancel"</button>
         <button class="primary" disabled={@number is none or not @has_person}>
-          <Icon name={icons.house}/>"Move in"
+          <Icon name={icons.house}/>
+          if session.is_under_way { "End it and move in" } else { "Move in" }
         </button>
       </footer>
     </form>
