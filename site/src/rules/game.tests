@@ -22,6 +22,17 @@ pub fn finished(setup: Setup) -> Game {
   game
 }
 
+// Three people play this many rounds, and each puts their three lowest dice on, from the top down.
+pub fn with_lowest_dice(number: HouseNumber, rounds: Int = 5) -> Game {
+  var game = Game(Setup { number, players: [:person, :person, :person] })
+  for _ in 0..rounds {
+    for seat in 0..3 { game.seal(seat, Plan { dice: [0, 1, 2] }) }
+    game.advance()
+  }
+
+  game
+}
+
 // The same game, but for the plans that are still secret. Over 24 shifts, each takes every value.
 pub fn with_other_secrets(take game: Game, shift: Int) -> Game {
   for seat in 0..3 {

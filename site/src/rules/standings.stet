@@ -76,18 +76,31 @@ fn points_talked_over(aired: Broadcast, gadget: Gadget) -> Int {
     .sum(other => Int(aired.bursts[other].length))
 }
 
-// This is none if no gadget has done anything to deserve it.
-pub fn holder(rounds: [Broadcast], award: Award) -> Gadget? {
+// Gadgets that tie for the highest tally share an award, in the order of the timeline's lanes. It
+// has no holders if no gadget has done anything to deserve it.
+pub fn holders(rounds: [Broadcast], award: Award) -> List<Gadget> {
   claim every gadget: Gadget {
-    tally(rounds, award, gadget)
-      <= if result is some(best) { tally(rounds, award, best) } else { 0 }
+    spec mine = tally(rounds, award, gadget)
+    result.has(gadget) == (mine > 0 and every other: Gadget { tally(rounds, award, other) <= mine })
   }
 
-  claim if result is some(best) { tally(rounds, award, best) > 0 }
+  claim every i in 1..result.size { result[i - 1] < result[i] }
 
-  best = try seats.all_gadgets.min_by(gadget => -tally(rounds, award, gadget))
-  if tally(rounds, award, best) > 0 { best } else { none }
+  // Nobody is passed over for a gadget that did no better, wherever their owners sit.
+  claim every holder in result {
+    every other: Gadget {
+      result.has(other) == (tally(rounds, award, other) == tally(rounds, award, holder))
+    }
+  }
+
+  tallies = seats.all_gadgets.map(gadget => tally(rounds, award, gadget))
+  var best = List<Gadget>()
+  for gadget, amount in tallies {
+    if amount > 0 and tallies.all(other => other <= amount) { best.push(gadget) }
+  }
+
+  best
 }
 
 expect winners([14, 16, 12]) == [1] and winners([9, 3, 9]) == [0, 2]
-expect holder([], :menace) is none
+expect Award.all.all(award => holders([], award).is_empty())

@@ -3,6 +3,8 @@
 
 .awards { display: grid; flex: 1; align-content: space-evenly; gap: 10px; margin: 0; padding: 6px; list-style: none }
 .awards li { --emblem: 46px; display: flex; align-items: center; gap: 14px; margin: 0; color: var(--faint) }
+.holders { display: flex; flex: none; flex-wrap: wrap; justify-content: center; gap: 2px; width: 58px }
+.holders.shared { --emblem: 28px }
 .awards b { display: block; color: var(--chalk) }
 
 .wide-area { --background: var(--panel); --card: var(--panel); --muted: var(--raised); --border: var(--raised); --row-background: var(--panel) }

@@ -24,13 +24,17 @@ pub view Finale() {
     </h2>
     <ul class="awards">
       for award in Award.all {
-        gadget = standings.holder(session.history, award) else continue
-        name = words.capitalized(words.owned(session.setup, session.home, gadget))
+        holders = standings.holders(session.history, award)
+        amount = standings.tally(session.history, award, holders.first() else continue)
+        names = holders.map(gadget => words.owned(session.setup, session.home, gadget))
         <li>
-          <Emblem house={session.home} gadget={gadget}/>
+          <span class="holders" class.shared={holders.size > 1}>
+            for gadget in holders { <Emblem house={session.home} gadget={gadget}/> }
+          </span>
           <span>
             <b>{award.title}</b>
-            "{name} {citation(award, standings.tally(session.history, award, gadget))}."
+            "{words.capitalized(words.listed(names))} {citation(award, amount)}"
+            if holders.size > 1 { " each." } else { "." }
           </span>
         </li>
       }

@@ -1,7 +1,6 @@
 import test_tabs { css }
-import ../helpers { open_saved, play_whole_game, three_people }
-import ../rules/deal { Plan, Round }
-import ../rules/game { Game, Setup }
+import ../helpers { open_saved, play_whole_game }
+import ../rules/game { with_lowest_dice }
 
 with test_tabs
 
@@ -32,13 +31,37 @@ test "a whole game ends with the right winner, scores and awards" {
 }
 
 test "a tie for the most points is a shared win" {
-  var game = Game(Setup { ..three_people, number: 26 })
-  for _ in Round.all {
-    for seat in 0..3 { game.seal(seat, Plan { dice: [0, 1, 2] }) }
-    game.advance()
-  }
-
-  tab = open_saved(game)
+  tab = open_saved(with_lowest_dice(26))
   expect tab.texts(css(".total")) == ["6", "15", "15"]
   expect tab.texts(css(".verdict")) == ["Nan and Theo share the win!"]
+}
+
+test "a tied award is shared, under one title" {
+  tab = open_saved(with_lowest_dice(1))
+  expect tab.texts(css(".total")) == ["18", "21", "8"]
+  expect tab.texts(css(".awards li")) == [
+    "Star of the house Robin’s alarm clock and Nan’s laptop delivered 11 points each.",
+    "Biggest menace Theo’s toaster talked over 30 points.",
+    "Most patient Robin’s washer held back for 61 slots.",
+  ]
+}
+
+test "five holders can all be read on a phone" {
+  tab = open_saved(with_lowest_dice(155))
+  tab.resize(360, 640)
+  star = ".awards li:first-child"
+  expect tab.texts(css(".total")) == ["13", "12", "9"]
+  expect tab.texts(css(star)) == [
+    "Star of the house Robin’s thermostat, Robin’s baby monitor, Nan’s freezer, Nan’s speaker and "
+      + "Theo’s laptop delivered 5 points each.",
+  ]
+  expect [0, 1, 2].map(seat => tab.count(css("{star} .emblem.seat-{seat}"))) == [2, 2, 1]
+
+  // The page clips what sticks out at its sides, so the boxes are measured too.
+  for part in ["html", "main", ".awards"] { expect not tab.overflows_horizontally(css(part)) }
+  row = tab.bounding_box(css(star))
+  for box in tab.bounding_boxes(css("{star} span")) {
+    expect 0.0 <= box.x and box.x + box.width <= 360.0
+    expect row.y <= box.y and box.y + box.height <= row.y + row.height
+  }
 }
