@@ -183,6 +183,35 @@ pub fn Broadcast.cost(self, crash: Crash) -> Int {
   @casualties(crash).sum(gadget => Int(@bursts[gadget].length))
 }
 
+// Whether this gadget is talking in this slot, and has had the air to itself until then.
+spec fn Broadcast.is_whole_at(self, gadget: Gadget, slot: Int) -> Bool {
+  @bursts[gadget].covers(slot)
+    and every earlier in @bursts[gadget].start..slot { not @is_overlapped(gadget, earlier) }
+}
+
+// The points of the other messages that a gadget spoiled by starting to talk.
+pub fn Broadcast.points_ruined_by(self, gadget: Gadget) -> Int {
+  spec start = @bursts[gadget].start
+  claim result == seats.all_gadgets.sum(other => {
+    if other != gadget and @is_whole_at(other, start) { Int(@bursts[other].length) } else { 0 }
+  })
+
+  // A gadget isn't blamed for being cut off, nor for more than the others really lost.
+  claim if every other: Gadget { other == gadget or not @bursts[other].covers(start) } {
+    result == 0
+  }
+
+  claim result <= seats.all_gadgets.sum(other => {
+    if other != gadget and @points(other) == 0 { Int(@bursts[other].length) } else { 0 }
+  })
+
+  crash = @crash_at(@bursts[gadget].start) else return 0
+  spoiled = @casualties(crash)
+  seats.all_gadgets.sum(other => {
+    if other != gadget and spoiled.has(other) { Int(@bursts[other].length) } else { 0 }
+  })
+}
+
 pub fn Broadcast.crashes(self) -> List<Crash> {
   claim every crash in result { @crash_at(crash.slot) == crash }
   claim every i in 1..result.size { result[i - 1].slot < result[i].slot }

@@ -1,4 +1,6 @@
+import ./air { Sender, acted_out }
 import ./deal { Plan, Round }
+import ./devices { Device }
 import ./house { HouseNumber, built_by_hand }
 
 // A breakfast with chosen waits. Its first test shows how it goes.
@@ -10,6 +12,12 @@ pub fn example() -> Broadcast {
 
   in_order = Plan { dice: [0, 1, 2] }
   Broadcast(dealt, [in_order, in_order, in_order])
+}
+
+// A round in which everyone puts their three lowest dice on, from the top down.
+pub fn lowest_dice_in(number: HouseNumber, round: Round) -> Broadcast {
+  in_order = Plan { dice: [0, 1, 2] }
+  Broadcast(Deal(house.generate(number), round), [in_order, in_order, in_order])
 }
 
 fn lane(aired: Broadcast, gadget: Gadget) -> Text {
@@ -73,4 +81,45 @@ test "every point is scored or lost in just one crash" (
   for gadget, burst in aired.bursts {
     expect aired.activity(gadget, burst.start - 1) == :counting(1)
   }
+}
+
+fn ruined_on_movie_night(number: HouseNumber, senders: [Device]) -> List<Int> {
+  aired = lowest_dice_in(number, :movie_night)
+  senders.map(device => aired.points_ruined_by(aired.dealt.house.find(device)))
+}
+
+test "cutting in ruins points, being cut off doesn't, and in a dead heat each ruins the other's" {
+  expect ruined_on_movie_night(25, [:console, :doorbell, :toaster, :alarm_clock]) == [6, 0, 4, 2]
+}
+
+test "a message that was already lost isn't ruined again" {
+  expect ruined_on_movie_night(48, [:tv, :baby_monitor]) == [6, 6]
+}
+
+test "each gadget ruins what it does when the round is acted out" (
+  number: HouseNumber,
+  round: Round,
+  plans: Plans,
+) {
+  dealt = Deal(house.generate(number), round)
+  senders = List.filled_by(9, i => {
+    Sender { wait: dealt.rolls[i / 3][plans[i / 3].dice[i % 3]], length: dealt.messages[i].length }
+  })
+
+  var ruined = List.filled(9, 0), started = Set<Int>(), lost = Set<Int>()
+  for talkers in acted_out(dealt.house.floor, senders) {
+    spoiled = talkers.filter(talker => talkers.size > 1 and not lost.has(talker))
+    for talker in talkers {
+      for other in spoiled {
+        if other != talker and not started.has(talker) { ruined[talker] += senders[other].length }
+      }
+
+      _ = started.add(talker)
+    }
+
+    for talker in spoiled { _ = lost.add(talker) }
+  }
+
+  aired = Broadcast(dealt, plans)
+  expect seats.all_gadgets.map(gadget => aired.points_ruined_by(gadget)) == ruined
 }

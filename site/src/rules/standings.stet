@@ -60,20 +60,14 @@ pub table Award | title: Str {
   martyr        | "Most patient"
 }
 
-// What a gadget has done toward an award: points scored, points of other messages that it talked
-// over, or slots spent holding back.
+// What a gadget has done toward an award: points scored, points of other messages that it ruined,
+// or slots spent holding back.
 pub fn tally(rounds: [Broadcast], award: Award, gadget: Gadget) -> Int {
   rounds.sum(aired => match award {
     :star => aired.points(gadget)
-    :menace => points_talked_over(aired, gadget)
+    :menace => aired.points_ruined_by(gadget)
     :martyr => aired.bursts[gadget].start - aired.wait(gadget)
   })
-}
-
-fn points_talked_over(aired: Broadcast, gadget: Gadget) -> Int {
-  seats.all_gadgets
-    .filter(other => other != gadget and aired.bursts[other].overlaps(aired.bursts[gadget]))
-    .sum(other => Int(aired.bursts[other].length))
 }
 
 // Gadgets that tie for the highest tally share an award, in the order of the timeline's lanes. It

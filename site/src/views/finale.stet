@@ -66,7 +66,7 @@ pub view Finale() {
 fn citation(award: Award, amount: Int) -> Text {
   match award {
     :star => "delivered {amount.with_noun("point", "points")}"
-    :menace => "talked over {amount.with_noun("point", "points")}"
+    :menace => "ruined {amount.with_noun("point", "points")}"
     :martyr => "held back for {amount.with_noun("slot", "slots")}"
   }
 }

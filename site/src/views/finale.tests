@@ -20,7 +20,7 @@ test "a whole game ends with the right winner, scores and awards" {
   expect tab.texts(css(".status-badge text")) == ["+2", "+6", "+4", "+10", "+1", "+6", "+9"]
   expect tab.texts(css(".awards li")) == [
     "Star of the house Nan’s scale delivered 10 points.",
-    "Biggest menace Nan’s alarm clock talked over 21 points.",
+    "Biggest menace Your toaster ruined 19 points.",
     "Most patient Nan’s scale held back for 65 slots.",
   ]
 
@@ -41,7 +41,7 @@ test "a tied award is shared, under one title" {
   expect tab.texts(css(".total")) == ["18", "21", "8"]
   expect tab.texts(css(".awards li")) == [
     "Star of the house Robin’s alarm clock and Nan’s laptop delivered 11 points each.",
-    "Biggest menace Theo’s toaster talked over 30 points.",
+    "Biggest menace Theo’s toaster ruined 24 points.",
     "Most patient Robin’s washer held back for 61 slots.",
   ]
 }
@@ -63,5 +63,17 @@ test "five holders can all be read on a phone" {
   for box in tab.bounding_boxes(css("{star} span")) {
     expect 0.0 <= box.x and box.x + box.width <= 360.0
     expect row.y <= box.y and box.y + box.height <= row.y + row.height
+  }
+}
+
+test "the menace is the one that does the harm, and not the one that's cut off" {
+  for (number, totals, menace) in [
+    (25, "8 15 16", "Robin’s toaster and Robin’s console ruined 18 points each."),
+    (48, "20 16 16", "Nan’s vacuum and Nan’s baby monitor ruined 13 points each."),
+  ] {
+    tab = open_saved(with_lowest_dice(number))
+    expect tab.texts(css(".total")).join(" ") == totals
+    expect tab.texts(css(".awards li"))[1] == "Biggest menace {menace}"
+    tab.close()
   }
 }
