@@ -23,7 +23,7 @@ pub fn entries(setup: Setup, aired: Broadcast) -> List<Entry> {
   told.sorted_by(entry => entry.slot)
 }
 
-// A round is named after its costliest crash, unless another gadget ruined the movie.
+// A round is named after the crash that lost the movie, or else after its costliest.
 pub fn headline(aired: Broadcast) -> Text {
   crashes = aired.crashes()
   worst = crashes.first_where(crash => ruins_movie(aired, crash))
@@ -33,7 +33,14 @@ pub fn headline(aired: Broadcast) -> Text {
 }
 
 fn ruins_movie(aired: Broadcast, crash: Crash) -> Bool {
-  victim(aired, crash) is some(gadget) and has_movie(aired, gadget)
+  tv_cutting_in(aired, crash) is not none
+    or (victim(aired, crash) is some(gadget) and has_movie(aired, gadget))
+}
+
+// The TV, if it started the movie in this crash while another gadget was already talking.
+fn tv_cutting_in(aired: Broadcast, crash: Crash) -> Gadget? {
+  if crash.interrupted.is_empty() { return none }
+  crash.starters.first_where(gadget => has_movie(aired, gadget))
 }
 
 fn has_movie(aired: Broadcast, gadget: Gadget) -> Bool {
@@ -55,7 +62,7 @@ fn tell_crash(setup: Setup, aired: Broadcast, crash: Crash) -> Entry {
   Entry {
     known_at: crash.slot,
     slot: crash.slot,
-    gadget: culprits(aired, crash)[0],
+    gadget: tv_cutting_in(aired, crash) else culprits(aired, crash)[0],
     title: crash_title(aired, crash),
     explanation: explain(setup, aired, crash),
     points: -aired.cost(crash),
@@ -76,6 +83,7 @@ pub fn culprits(aired: Broadcast, crash: Crash) -> List<Gadget> {
 }
 
 fn crash_title(aired: Broadcast, crash: Crash) -> Text {
+  if tv_cutting_in(aired, crash) is not none { return "The TV ruined its own movie" }
   names = culprits(aired, crash).map(gadget => words.the(aired.dealt.house, gadget))
   blamed = words.capitalized(words.listed(names))
   gadget = victim(aired, crash) else return "{blamed} joined the pile-up"

@@ -53,9 +53,9 @@ test "in a dead heat with a message that's just as long, it's the movie that's r
   expect headline(aired) == "The toaster ruined the movie"
 }
 
-test "a lost movie names its round, unless it was the TV that cut in" {
+test "a round's name speaks of the movie just when the movie was lost in it" {
   set_time_limit(2m)
-  var rng = random.new(2), ruined = 0
+  var rng = random.new(2), ruined = 0, own = 0, own_by_day = 0
   for number in 1..=300 {
     home = house.generate(number)
     tv = home.find(:tv)
@@ -63,12 +63,36 @@ test "a lost movie names its round, unless it was the TV that cut in" {
       plans = [all_plans[rng.below(24)], all_plans[rng.below(24)], all_plans[rng.below(24)]]
       aired = Broadcast(Deal(home, round), plans)
       has_cut_in = aired.bursts.any(other => other.start < aired.bursts[tv].start < other.end())
-      is_ruined =
-        aired.dealt.messages[tv].topic == "the movie" and aired.points(tv) == 0 and not has_cut_in
-      expect (number, headline(aired).ends_with(" ruined the movie")) == (number, is_ruined)
+      is_lost = aired.dealt.messages[tv].topic == "the movie" and aired.points(tv) == 0
+      (is_ruined, is_own) = (is_lost and not has_cut_in, is_lost and has_cut_in)
+
+      name = headline(aired)
+      expect (number, name.contains("movie")) == (number, is_lost)
+      expect (number, name.ends_with(" ruined the movie")) == (number, is_ruined)
+      expect (number, name == "The TV ruined its own movie") == (number, is_own)
+
+      // Just one crash has that title, and it shows the TV even if others started with it.
+      told = entries(solo, aired).filter(entry => entry.title.contains("its own"))
+      expect told.size == Int(is_own)
+      expect told.all(entry => entry.slot == aired.bursts[tv].start and entry.gadget == tv)
+
       ruined += Int(is_ruined)
+      own += Int(is_own)
+      own_by_day += Int(is_own and round != :movie_night)
     }
   }
 
-  expect ruined > 200
+  expect ruined > 200 and own > 100 and own_by_day > 40
+}
+
+test "only the TV is dealt the movie, and no message is longer" (
+  number: HouseNumber,
+  round: Round,
+) {
+  dealt = Deal(house.generate(number), round)
+  for gadget, message in dealt.messages {
+    if not message.topic.contains("movie") { continue }
+    expect message.topic == "the movie" and gadget == dealt.house.find(:tv)
+    expect dealt.messages.all(other => other.length <= message.length)
+  }
 }

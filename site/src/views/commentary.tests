@@ -1,5 +1,8 @@
-import test_tabs { css }
-import ../helpers { open_breakfast }
+import test_tabs { BrowserTab, css }
+import ../helpers { open_breakfast, open_saved }
+import ../rules/deal { Plan }
+import ../rules/game { with_lowest_dice }
+import ../rules/house { HouseNumber }
 
 with test_tabs
 
@@ -28,4 +31,57 @@ test "at the end, the worst crash is the headline, and a click goes back to any 
   ]
   tab.click(css(".commentary button", showing: "thermostat"))
   expect tab.value("Time slot") == "19"
+}
+
+// Watches movie night to its end, with everyone's lowest dice.
+fn watch_movie_night(number: HouseNumber) -> BrowserTab {
+  var game = with_lowest_dice(number, rounds: 4)
+  for seat in 0..3 { game.seal(seat, Plan { dice: [0, 1, 2] }) }
+  tab = open_saved(game)
+  tab.click("Skip to the end")
+  tab
+}
+
+test "the TV that cuts in ruins its own movie, with the same explanation and cost" {
+  tab = watch_movie_night(10)
+  expect tab.texts(css(".commentary .title"))[0] == "The TV ruined its own movie"
+  expect tab.texts(css(".commentary small"))[0]
+    == "Theo’s TV couldn’t hear Robin’s toaster through the brick, and cut in at slot 3."
+  expect tab.texts(css(".commentary b"))[0] == "12 lost"
+}
+
+test "a lost movie names the round before a costlier crash, which keeps its title" {
+  tab = watch_movie_night(8)
+  expect tab.texts(css("h2[role=status]")) == ["The TV ruined its own movie."]
+  expect tab.texts(css(".commentary .title"))[2..]
+    == ["The TV ruined its own movie", "The vacuum ruined the map update"]
+  expect tab.texts(css(".commentary b"))[2..] == ["8 lost", "10 lost"]
+}
+
+test "the TV ruins its own movie even with another, and over a message that was already lost" {
+  tab = watch_movie_night(48)
+  expect tab.texts(css(".commentary .title"))[..2]
+    == ["The vacuum ruined the bagel firmware", "The TV ruined its own movie"]
+  expect tab.texts(css(".commentary small"))[1]
+    == "Nan’s baby monitor and Theo’s TV couldn’t hear Robin’s toaster through the brick, and cut "
+      + "in at slot 9."
+  expect tab.texts(css(".commentary b"))[1] == "12 lost"
+}
+
+test "movie night has the same name in the replay and in the final table" {
+  set_time_limit(2m)
+  for (number, totals, name) in [
+    (1, "18 21 8", "The alarm clock and the toaster ruined the movie"),
+    (25, "8 15 16", "The console ruined the squirrel footage"),
+    (10, "16 14 17", "The TV ruined its own movie"),
+    (8, "23 7 17", "The TV ruined its own movie"),
+    (48, "20 16 16", "The TV ruined its own movie"),
+  ] {
+    tab = watch_movie_night(number)
+    expect tab.texts(css("h2[role=status]")) == ["{name}."]
+    tab.click("See who won")
+    expect tab.has_text(css("tbody tr:last-child"), name)
+    expect tab.texts(css(".total")).join(" ") == totals
+    tab.close()
+  }
 }
