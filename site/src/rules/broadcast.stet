@@ -89,7 +89,7 @@ pub fn Broadcast.talkers(self, slot: Int) -> List<Gadget> {
 }
 
 // Whether this gadget and some other are both talking in this slot.
-spec fn Broadcast.is_overlapped(self, gadget: Gadget, slot: Int) -> Bool {
+pub spec fn Broadcast.is_overlapped(self, gadget: Gadget, slot: Int) -> Bool {
   @bursts[gadget].covers(slot)
     and any other: Gadget { other != gadget and @bursts[other].covers(slot) }
 }
@@ -220,4 +220,29 @@ pub fn Broadcast.crashes(self) -> List<Crash> {
   }
 
   List.filled_by(@duration(), slot => slot).filter_map(slot => @crash_at(slot))
+}
+
+// No message is lost without a crash that's said to have spoiled it.
+pub proof fn lost_in_a_crash(aired: Broadcast, gadget: Gadget) {
+  claim aired.points(gadget) > 0
+    or any crash in aired.crashes() { aired.casualties(crash).has(gadget) }
+
+  whole_or_spoiled(aired, gadget, aired.bursts[gadget].end())
+}
+
+// The first slot in which a message is overlapped is one in which somebody starts.
+proof fn whole_or_spoiled(aired: Broadcast, gadget: Gadget, limit: Int) {
+  spec is_whole = every slot in aired.bursts[gadget].start..limit {
+    not aired.is_overlapped(gadget, slot)
+  }
+
+  claim is_whole or any crash in aired.crashes() { aired.casualties(crash).has(gadget) }
+
+  if limit <= aired.bursts[gadget].start { return }
+  whole_or_spoiled(aired, gadget, limit - 1)
+  prove if aired.is_whole_at(gadget, limit - 1) and aired.is_overlapped(gadget, limit - 1) {
+    aired.crash_at(limit - 1) is some(crash)
+      and aired.crashes().has(crash)
+      and aired.casualties(crash).has(gadget)
+  }
 }

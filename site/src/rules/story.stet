@@ -23,16 +23,79 @@ pub fn entries(setup: Setup, aired: Broadcast) -> List<Entry> {
   told.sorted_by(entry => entry.slot)
 }
 
+// This gadget has the movie, no other does, and no message is longer. A test checks that the movie
+// is always dealt so.
+spec fn is_showing_movie(aired: Broadcast, tv: Gadget) -> Bool {
+  has_movie(aired, tv) and every other: Gadget {
+    other == tv
+      or (not has_movie(aired, other) and aired.bursts[other].length <= aired.bursts[tv].length)
+  }
+}
+
+spec fn cuts_in(aired: Broadcast, gadget: Gadget) -> Bool {
+  any other: Gadget {
+    aired.bursts[other].start < aired.bursts[gadget].start < aired.bursts[other].end()
+  }
+}
+
 // A round is named after the crash that lost the movie, or else after its costliest.
 pub fn headline(aired: Broadcast) -> Text {
+  claim every tv: Gadget {
+    if is_showing_movie(aired, tv) and cuts_in(aired, tv) {
+      result == "The TV ruined its own movie"
+    }
+  }
+
+  // However the movie is lost, the name says so.
+  claim every tv: Gadget {
+    if is_showing_movie(aired, tv) and aired.points(tv) == 0 { result.ends_with(" movie") }
+  }
+
   crashes = aired.crashes()
+  prove every tv: Gadget {
+    aired.points(tv) > 0 or any crash in crashes { aired.casualties(crash).has(tv) }
+  } by {
+    broadcast.lost_in_a_crash(aired, tv)
+  }
+
   worst = crashes.first_where(crash => ruins_movie(aired, crash))
     else crashes.min_by(crash => -aired.cost(crash))
     else return "Every message got through"
+  prove aired.crash_at(worst.slot) == worst
+  prove every tv: Gadget {
+    if is_showing_movie(aired, tv) and aired.points(tv) == 0 { aired.casualties(worst).has(tv) }
+  }
+
+  prove every tv: Gadget {
+    if is_showing_movie(aired, tv) and cuts_in(aired, tv) {
+      aired.points(tv) == 0 and tv_cutting_in(aired, worst) is not none
+    }
+  } by {
+    spoiled_as_it_starts(aired, worst, tv)
+  }
+
   crash_title(aired, worst)
 }
 
+// A gadget that cuts in is spoiled in that very slot, and in no later crash.
+proof fn spoiled_as_it_starts(aired: Broadcast, crash: Crash, gadget: Gadget) {
+  require aired.crash_at(crash.slot) == crash
+  claim if cuts_in(aired, gadget) and aired.casualties(crash).has(gadget) {
+    crash.starters.has(gadget) and not crash.interrupted.is_empty()
+  }
+
+  if not cuts_in(aired, gadget) { return }
+  prove aired.is_overlapped(gadget, aired.bursts[gadget].start)
+  prove if aired.casualties(crash).has(gadget) { crash.slot == aired.bursts[gadget].start }
+}
+
 fn ruins_movie(aired: Broadcast, crash: Crash) -> Bool {
+  claim every tv: Gadget {
+    if is_showing_movie(aired, tv) and aired.crash_at(crash.slot) == crash {
+      result == aired.casualties(crash).has(tv)
+    }
+  }
+
   tv_cutting_in(aired, crash) is not none
     or (victim(aired, crash) is some(gadget) and has_movie(aired, gadget))
 }
