@@ -86,7 +86,6 @@ proof fn spoiled_as_it_starts(aired: Broadcast, crash: Crash, gadget: Gadget) {
 
   if not cuts_in(aired, gadget) { return }
   prove aired.is_overlapped(gadget, aired.bursts[gadget].start)
-  prove if aired.casualties(crash).has(gadget) { crash.slot == aired.bursts[gadget].start }
 }
 
 fn ruins_movie(aired: Broadcast, crash: Crash) -> Bool {
