@@ -54,7 +54,7 @@ The brief left these details open, so they were decided here.
 - A round's name speaks of the movie just when the movie was lost in that round, which needn't be
   movie night. Otherwise it's named after its costliest crash. If the TV starts the movie while another
   gadget is already talking, that crash and the round are "The TV ruined its own movie", even if others
-  start with the TV, or what it cuts in on was already lost.
+  start with the TV, or what it cuts in on was already lost. The commentary shows the TV beside it.
 - A round that's been played never changes its score. If a new version of the page would score saved
   games differently, they give way to a new game. Awards and names aren't saved, so a finished game
   shows them by today's rules.
@@ -72,13 +72,22 @@ The brief left these details open, so they were decided here.
   is that outcome.
 - **Totals.** Each finished round counts once, with its own dice and the plans that were made, and a
   total is the sum of those rounds. During playback a player gains the points of the messages that
-  are over, and moving on adds just what the whole round scored. Those with the most points all win,
-  and no gadget has a higher tally than the one that holds an award.
+  are over, and moving on adds just what the whole round scored. Those with the most points all win.
+- **Awards.** An award's holders are just the gadgets with the highest tally, if that's above 0, each
+  once and in the lanes' order. Gadgets with equal tallies both hold it or both don't. In a round, a
+  gadget ruins the length of each other message that's on the air and still whole as it starts. That's
+  nothing if it starts alone, and never more than the others lost. Adding up the tallies is only tested.
+- **The movie.** If the movie is lost, the round's name ends in "movie", and if the TV cut in, it's "The
+  TV ruined its own movie". This takes it that only the TV has the movie and that no message is longer,
+  which is only tested. So is that no other round's name speaks of the movie.
+- **A game under way.** A new game isn't under way. It is from a person's first locked plan until the
+  last round is moved on from, and then no longer. That the dialog warns just then is only tested.
 - **A round ends.** Once the dice are dealt, a computer always finds a plan, and any three plans play
   out within 66 slots. Neither can hang or panic.
 - **The timeline.** In each slot, a gadget's count, hold, talk or overlap is the one that the rules
   give. Every crash is listed once, in order, with just the gadgets that were in it, and none that cut
-  in could hear those that it cut off. It's said to spoil just the messages that were whole until then.
+  in could hear those that it cut off. It's said to spoil just the messages that were whole until then,
+  and no message is lost without such a crash.
 - **The what-if.** It changes only that player's plan and scores more, and no plan would beat it. If
   there's none, no plan would have scored more.
 - **Hearing.** Two gadgets hear each other just when no point of the line between them is on a brick
@@ -87,7 +96,7 @@ The brief left these details open, so they were decided here.
 - **Secrecy.** A computer's plan is worked out from the game's setup and the round alone, before any
   person plans, and nobody is asked to plan for it. Locking in a plan changes nobody else's, and can't
   be done twice. The game gives the plans out to be played only once all three are in. Until then, the
-  round and whose turn it is don't depend on what anyone chose.
+  round, whose turn it is and whether the game is under way don't depend on what anyone chose.
 - **Dice.** No die is ever on two gadgets. Putting one down changes no other gadget, except to swap,
   and nor does taking one back.
 
@@ -113,8 +122,10 @@ storage, or from working a computer's plan out again. That's left to the tests o
 
 - Everything that the page draws and says. Page tests read it back, and compare it with rounds that
   were worked out separately. They compare every score and what-if of three whole games with acting
-  the rounds out. The commentary's words, who gets the blame, the sum that a crash cost and the
-  awards' tallies have no proof behind them.
+  the rounds out. The commentary's other words, who gets the blame, the sum that a crash cost and
+  adding up the awards' tallies have no proof behind them.
+- That a round's name speaks of the movie only if it was lost, in 1,500 rounds, and that five holders
+  of an award fit a screen that's 360 wide.
 - That all 9,999 numbers give a house, whose rooms fill it and can all be reached, which is fair, and
   whose shadows and green lines agree with its brick. Each of them is tried.
 - That the page draws the brick's rectangles, and that the lines, shadows, captions and cards agree
@@ -127,7 +138,7 @@ storage, or from working a computer's plan out again. That's left to the tests o
   do so for the second and third person after two ways of playing the last round, and, as each hidden
   plan takes all 24 values, for the third person and for someone who plays alone. They don't compare
   pixels or sound. Locked plans are in the browser's storage, so someone with the developer tools
-  could look.
+  could look. With New game open, only the words are compared, for each of the first person's plans.
 - That the dice are even, and that a sharp rival beats a dozy one, which beats chance.
 - Saving, two tabs, a tab that has fallen behind, dragging, held keys, touch and a phone's screen.
   Tests turn the sound on, but don't listen.
