@@ -17,7 +17,8 @@ only been tried in Chromium. It needs Node 22.15 or later to run and to test.
 1. Roll four twelve-sided dice. Everyone sees everyone's dice.
 2. Secretly drag or tap three of them onto your three gadgets, as their waits. Point at any gadget to
    see who it can't hear.
-3. Watch the round. Scrub the timeline, click a crash to see it again, or watch what a better plan
+3. If you like, try the plan first: read its odds, guess where your rivals' dice go, and rehearse it.
+4. Watch the round. Scrub the timeline, click a crash to see it again, or watch what a better plan
    would have done.
 
 There are five rounds, from breakfast to movie night, and the most points wins. The browser keeps the
@@ -55,11 +56,37 @@ The brief left these details open, so they were decided here.
   movie night. Otherwise it's named after its costliest crash. If the TV starts the movie while another
   gadget is already talking, that crash and the round are "The TV ruined its own movie", even if others
   start with the TV, or what it cuts in on was already lost. The commentary shows the TV beside it.
+- When several gadgets cut in together, the explanation ends "They also reached zero together."
 - A round that's been played never changes its score. If a new version of the page would score saved
   games differently, they give way to a new game. Awards and names aren't saved, so a finished game
   shows them by today's rules.
 - Tabs share one game. In a tab that has fallen behind, any move just shows the newer game, even
   starting another.
+- A dot on one of your dice marks a number that a rival rolled too. Whenever there are any, a line
+  beside the dice says so.
+
+### Trying a plan
+
+The page never suggests a plan, and someone who ignores all this needs no more taps.
+
+- **Guesses.** Once you've rolled, a rival's dice go on that rival's gadgets by tap or key, on a card
+  or in the house, and are swapped and taken back as yours are. They're marked as guesses, and bind
+  nobody. "Clear guesses" leaves your own dice. While a die is in hand, a tap on anyone else's gadget
+  moves nothing. Tapping a rival's gadget to look at it never disturbs your own plan.
+- **Ways.** A way is one plan for each rival that agrees with the guesses. Equal dice count as
+  different, so there are 576 with no guesses and one with six. All count equally.
+- **Odds** show while your three dice are placed. A card gives the share of the ways in which its
+  message scores, to the nearest whole percent with halves up, but 0% and 100% only when exact. Below
+  100% it names the gadgets that share a slot with it in the most ways, in the lanes' order, and they
+  may be yours. The expected points are your average score, to one decimal with halves up.
+- **A rehearsal** needs your three dice. Each rival gadget without a guess takes its owner's lowest
+  free die, from the top card down. It has no what-if and no "Next round", and "Back to planning"
+  works at any moment. If six guesses are right, the real round goes just as it was rehearsed.
+- Odds and rehearsals depend only on the house, the open dice and messages, your placing and your
+  guesses, and never on a real plan. Guessing and rehearsing never change the game.
+- Guesses belong to one turn. They go when you lock in, reload or start a new game, or when the tab
+  catches up with another. That ends a rehearsal too. If it's still the same turn, your own dice stay.
+- On a phone the rivals' numbers are repeated beside your dice, and the expected points stay in view.
 
 ## What's proved
 
