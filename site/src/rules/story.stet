@@ -152,7 +152,8 @@ fn crash_title(aired: Broadcast, crash: Crash) -> Text {
   "{blamed} ruined {aired.dealt.messages[gadget].topic}"
 }
 
-// A gadget never cuts in on one that it can hear, so brick is the only reason for cutting in.
+// A gadget never cuts in on one that it can hear, so brick is the only reason for cutting in. Those
+// that cut in together would have spoiled each other anyway.
 fn explain(setup: Setup, aired: Broadcast, crash: Crash) -> Text {
   starters = crash.starters.map(gadget => words.owned(setup, aired.dealt.house, gadget))
   interrupted = crash.interrupted.map(gadget => words.owned(setup, aired.dealt.house, gadget))
@@ -161,6 +162,7 @@ fn explain(setup: Setup, aired: Broadcast, crash: Crash) -> Text {
     return "{subject} reached zero together, in slot {crash.slot + 1}."
   }
 
+  tie = if starters.size > 1 { " They also reached zero together." } else { "" }
   "{subject} couldn’t hear {words.listed(interrupted, conjunction: "or")} through the brick, "
-    + "and cut in at slot {crash.slot + 1}."
+    + "and cut in at slot {crash.slot + 1}.{tie}"
 }

@@ -64,7 +64,7 @@ test "the TV ruins its own movie even with another, and over a message that was 
     == ["The vacuum ruined the bagel firmware", "The TV ruined its own movie"]
   expect tab.texts(css(".commentary small"))[1]
     == "Nan’s baby monitor and Theo’s TV couldn’t hear Robin’s toaster through the brick, and cut "
-      + "in at slot 9."
+      + "in at slot 9. They also reached zero together."
   expect tab.texts(css(".commentary b"))[1] == "12 lost"
 }
 
