@@ -23,6 +23,10 @@
 .ties { position: absolute; top: 0; right: 0; display: flex }
 .ties i { width: 14px; height: 14px; margin-left: -3px; border: 2px solid var(--panel); border-radius: 50%; background: var(--seat) }
 
+.dot-key { width: 100%; margin: 0; color: var(--faint); font-size: 12.5px; line-height: 1.3 }
+.dot-key b { color: var(--seat); white-space: nowrap }
+.dot-key i { display: inline-block; width: 10px; height: 10px; margin-inline-end: 3px; border-radius: 50%; background: var(--seat) }
+
 .gadget-card {
   display: flex;
   flex: 1;

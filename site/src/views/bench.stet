@@ -69,6 +69,7 @@ pub view Bench(dealt: Deal, seat: Seat, edit hand: Hand, edit inspected: Gadget?
       }
     </div>
     <p class="prompt" role="status">{prompt(dealt, seat, @hand)}</p>
+    <DotKey dealt={dealt} seat={seat}/>
   </div>
   for place in 0..gadgets_each {
     gadget = seats.gadget_at(seat, place)
@@ -113,6 +114,24 @@ pub view Bench(dealt: Deal, seat: Seat, edit hand: Hand, edit inspected: Gadget?
     >
       <DieFace face={@roll[die]}/>
     </div>
+  }
+}
+
+// Says what the dots on the dice mean, if there are any.
+view DotKey(dealt: Deal, seat: Seat) {
+  live rivals = seats.all_seats.filter(rival => {
+    rival != seat and dealt.rolls[rival].any(face => dealt.rolls[seat].has(face))
+  })
+
+  if not @rivals.is_empty() {
+    <p class="dot-key">
+      "A dot means "
+      for i, rival in @rivals key rival {
+        if i > 0 { " or " }
+        <b class="seat-{rival}"><i></i>{words.player(session.setup, rival)}</b>
+      }
+      " rolled that too, and ties collide."
+    </p>
   }
 }
 

@@ -127,3 +127,26 @@ test "after a drag, a click, a tap or a key still takes a die back" {
     expect waits(tab).is_empty()
   }
 }
+
+test "the dots on your dice are explained whenever there are any" {
+  set_time_limit(2m)
+  for (number, key) in [
+    (7, "Nan"),
+    (3, "Theo"),
+    (6, "Nan or Theo"),
+    (5, ""),
+  ] {
+    tab = open_game(Setup { ..solo, number })
+    tab.click("Roll the dice")
+    said: List<Text> = if key == "" {
+      []
+    } else {
+      ["A dot means {key} rolled that too, and ties collide."]
+    }
+
+    expect tab.texts(css(".dot-key")) == said and (tab.count(css(".ties i")) == 0) == (key == "")
+    assign(tab, [0, 1, 2])
+    expect tab.texts(css(".dot-key")) == said
+    tab.close()
+  }
+}
