@@ -3,6 +3,7 @@ import icons { Icon }
 import page
 import extra/sortable/dragging
 import ../rules/deal { Deal, Die, dice_each }
+import ../rules/draft { Draft }
 import ../rules/hand { Hand }
 import ../rules/seats { Gadget, Place, Seat, gadgets_each }
 import ../rules/words
@@ -10,17 +11,18 @@ import ../session
 import ./die { DieFace }
 import ./gadget_card { GadgetFacts }
 
-pub view Bench(dealt: Deal, seat: Seat, edit hand: Hand, edit inspected: Gadget?) {
+pub view Bench(dealt: Deal, seat: Seat, edit draft: Draft, edit inspected: Gadget?) {
   // Whether the latest press became a drag. If that ends on the card where it began, the browser
   // sends a click too, which mustn't take the die back.
   var was_dragged = false
 
+  live hand = @draft.hands[seat]
   live roll = dealt.rolls[seat]
   live drag = dragging.drag<Die>(
     on.lift: lift(value),
     on.follow: aim(),
     on.drop: drop(),
-    on.cancel: @hand.let_go(),
+    on.cancel: @draft.let_go(),
   )
 
   // The card under the die doesn't hear of this press.
@@ -31,8 +33,8 @@ pub view Bench(dealt: Deal, seat: Seat, edit hand: Hand, edit inspected: Gadget?
 
   fn lift(die: Die) {
     @was_dragged = true
-    @hand.let_go()
-    @hand.tap_die(die)
+    @draft.let_go()
+    @draft.tap_die(seat, die)
   }
 
   fn aim() {
@@ -41,10 +43,10 @@ pub view Bench(dealt: Deal, seat: Seat, edit hand: Hand, edit inspected: Gadget?
 
   fn drop() {
     if @hand.chosen is :die(die) and place_under(@drag.pointer, seat) is some(place) {
-      @hand.put(die, place)
+      @draft.put(die, place)
     }
 
-    @hand.let_go()
+    @draft.let_go()
   }
 
   <div class="tray">
@@ -59,7 +61,7 @@ pub view Bench(dealt: Deal, seat: Seat, edit hand: Hand, edit inspected: Gadget?
           aria-pressed={@hand.chosen == :die(die)}
           autofocus={die == 0}
           on.pointerdown={grab(die, event.handle)}
-          on.click={@hand.tap_die(die)}
+          on.click={@draft.tap_die(seat, die)}
         >
           <DieFace face={@roll[die]}/>
           <span class="ties">
@@ -83,7 +85,7 @@ pub view Bench(dealt: Deal, seat: Seat, edit hand: Hand, edit inspected: Gadget?
       on.pointerdown={@was_dragged = false}
       on.click={
         is_key = event.click_count == 0
-        if is_key or not @was_dragged { @hand.tap_gadget(place) }
+        if is_key or not @was_dragged { @draft.tap_gadget(gadget) }
       }
     >
       <GadgetFacts dealt={dealt} gadget={gadget}/>
@@ -99,8 +101,8 @@ pub view Bench(dealt: Deal, seat: Seat, edit hand: Hand, edit inspected: Gadget?
   }
   <button
     class="go"
-    disabled={@hand.plan() is none}
-    on.click={if @hand.plan() is some(plan) { session.seal(seat, plan) }}
+    disabled={@draft.plan() is none}
+    on.click={if @draft.plan() is some(plan) { session.seal(seat, plan) }}
   >
     <Icon name={icons.wifi}/>
     if session.is_last_turn { "Everyone talk!" } else { "Lock in and pass it on" }

@@ -1,6 +1,8 @@
-// One person's turn: they roll their dice, and put them on their gadgets.
+// One person's turn: they roll their dice, put them on their gadgets, and may guess at their
+// rivals'.
+import icons { Icon }
 import ../rules/deal { Deal, Round }
-import ../rules/hand { Hand }
+import ../rules/draft { Draft }
 import ../rules/seats { Gadget, Seat, gadget_count }
 import ../rules/words
 import ../session
@@ -14,7 +16,7 @@ import ./signals { Earshot }
 
 pub view Planning(dealt: Deal, round: Round, seat: Seat) {
   var has_rolled = false
-  var hand = Hand()
+  var draft = Draft(seat)
   var inspected: Gadget? = none
 
   fn name(gadget: Gadget) -> Text {
@@ -23,7 +25,7 @@ pub view Planning(dealt: Deal, round: Round, seat: Seat) {
 
   fn tap(gadget: Gadget) {
     @inspected = gadget
-    if @has_rolled and seats.owner(gadget) == seat { @hand.tap_gadget(seats.place_of(gadget)) }
+    if @has_rolled { @draft.tap_gadget(gadget) }
   }
 
   <Scoreboard/>
@@ -47,8 +49,15 @@ pub view Planning(dealt: Deal, round: Round, seat: Seat) {
           on.keydown.enter={if not event.repeat { tap(gadget) }}
           on.keydown.space.prevent={if not event.repeat { tap(gadget) }}
         >
-          if seats.owner(gadget) == seat and @hand.placed[seats.place_of(gadget)] is some(die) {
-            <DieFace face={dealt.rolls[seat][die]} x="8" y="-42" width="38" height="38"/>
+          if @draft.die_on(gadget) is some(die) {
+            owner = seats.owner(gadget)
+            <DieFace face={dealt.rolls[owner][die]} x="8" y="-42" width="38" height="38"/>
+            if owner != seat {
+              <g class="guess-tag" aria-hidden="true">
+                <rect x="3" y="-55" width="48" height="18" rx="9"/>
+                <text x="27" y="-42">"guess"</text>
+              </g>
+            }
           }
         </Token>
       }
@@ -61,12 +70,21 @@ pub view Planning(dealt: Deal, round: Round, seat: Seat) {
       }
     </p>
   </section>
-  <section class="side-area panel seat-{seat}" on.keydown.escape={@hand.let_go()}>
+  <section class="side-area panel seat-{seat}" on.keydown.escape={@draft.let_go()}>
     if @has_rolled {
-      <Bench dealt={dealt} seat={seat} hand={edit @hand} inspected={edit @inspected}/>
+      <Bench dealt={dealt} seat={seat} draft={edit @draft} inspected={edit @inspected}/>
     } else {
       <Briefing round={round} seat={seat} on.roll={@has_rolled = true}/>
     }
   </section>
-  <Rivals dealt={dealt} viewer={seat} has_rolled={@has_rolled} inspected={edit @inspected}/>
+  <div class="wide-area trying" on.keydown.escape={@draft.let_go()}>
+    if @has_rolled {
+      <div class="try-buttons">
+        <button class="small" disabled={not @draft.has_guesses()} on.click={@draft.clear_guesses()}>
+          <Icon name={icons.eraser}/>"Clear guesses"
+        </button>
+      </div>
+    }
+    <Rivals dealt={dealt} has_rolled={@has_rolled} draft={edit @draft} inspected={edit @inspected}/>
+  </div>
 }
