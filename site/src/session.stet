@@ -12,7 +12,10 @@ var first_game =
 // This tells a game from a fresh start of the very same one.
 pub var games_started = 0
 
-live saved = storage.slot(save_key, @first_game)
+// How often this tab has taken on a game that another saved.
+pub var catch_ups = 0
+
+live saved = storage.slot(save_key, @first_game, on.outside_change: @catch_ups += 1)
 
 // The views aren't given the game itself, since they could read the secret plans out of it: as
 // JSON, or by locking in a plan for everyone else in a copy.

@@ -28,6 +28,13 @@ pub view Planning(dealt: Deal, round: Round, seat: Seat) {
     if @has_rolled { @draft.tap_gadget(gadget) }
   }
 
+  // Another tab's game may have come round to this very turn, and then the screen stays.
+  task forget_guesses {
+    restart on session.catch_ups
+
+    @draft.clear_guesses()
+  }
+
   <Scoreboard/>
   <section class="map-area">
     <HouseMap house={dealt.house}>

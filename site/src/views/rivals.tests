@@ -1,6 +1,10 @@
-import test_tabs { BrowserTab, css }
-import ../helpers { assign, guess, guesses, open_game, open_planned, solo }
-import ../rules/game { save_key }
+import json
+import test_tabs { BrowserTab, css, open_tab }
+import ../helpers {
+  assign, guess, guesses, open_game, open_planned, open_saved, solo, three_people,
+}
+import ../rules/deal { all_plans }
+import ../rules/game { Game, save_key }
 
 with test_tabs
 
@@ -67,4 +71,65 @@ test "a gadget of yours still gets the next die after you've looked at a rival's
   tab.click("Die showing 9")
   expect tab.texts(css("#card-1 .socket text")) == ["9"]
   expect tab.count(css("main [aria-pressed=true]")) == 0
+}
+
+test "guesses don't outlast a reload, a new game in the same house, or locking in" {
+  set_time_limit(2m)
+  tab = open_planned()
+  for ending in ["reload", "new game", "lock in"] {
+    guess(tab, 5, 3)
+    expect guesses(tab) == "- - 12 - - -"
+    match ending {
+      "reload" => tab.reload()
+      "new game" => {
+        tab.click("New game")
+        tab.type(css("dialog input"), "7")
+        tab.click("Move in")
+      }
+      else => {
+        tab.click("Everyone talk!")
+        tab.click("Skip to the end")
+        tab.click("Next round")
+      }
+    }
+
+    tab.click("Roll the dice")
+    expect guesses(tab) == "- - - - - -" and waits(tab).is_empty()
+    assign(tab, [0, 3, 1])
+  }
+}
+
+fn after_robin(plan: Int) -> Game {
+  var game = Game(three_people)
+  game.seal(0, all_plans[plan])
+  game
+}
+
+test "guesses go when the tab catches up with another, even if it's still the same turn" {
+  set_time_limit(2m)
+  for is_heard in [true, false] {
+    tab = open_saved(after_robin(0))
+    tab.click("I’m Nan")
+    assign(tab, [0, 2, 3])
+    guess(tab, 0, 3)
+    expect guesses(tab) == "9 - - - - -"
+    tab.store(:local, save_key, json.encode(after_robin(1)), is_heard: is_heard)
+    if not is_heard { tab.click("Lock in and pass it on") }
+    expect guesses(tab) == "- - - - - -" and waits(tab) == ["7", "8", "12"]
+    expect tab.stored(:local, save_key) == json.encode(after_robin(1))
+    tab.close()
+  }
+}
+
+test "each tab has its own guesses, and keeps them while the game stands still" {
+  set_time_limit(2m)
+  first = open_planned()
+  guess(first, 5, 3)
+  second = open_tab("/")
+  second.click("Roll the dice")
+  guess(second, 6, 0)
+  second.click("Sound")
+  first.hide()
+  first.show()
+  expect guesses(first) == "- - 12 - - -" and guesses(second) == "- - - 6 - -"
 }
