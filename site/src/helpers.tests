@@ -79,3 +79,22 @@ pub fn open_planned() -> BrowserTab {
   assign(tab, [0, 3, 1])
   tab
 }
+
+// What each of your cards says of its odds, and then the expected points.
+pub fn figures(tab: BrowserTab) -> List<Text> { tab.texts(css(".card-odds, .expectation")) }
+
+// The figures for `open_planned`, with no guesses.
+pub const unguessed: List<Text> = [
+  "Gets through 100%",
+  "Gets through 5% Danger: Nan’s alarm clock",
+  "Gets through 33% Danger: Nan’s scale",
+  "Expect 1.8 points, over 576 ways",
+]
+
+// The same once Nan's scale has 12, her baby monitor 8 and Theo's washer 10.
+pub const half_guessed: List<Text> = [
+  "Gets through 100%",
+  "Gets through 33% Danger: Nan’s alarm clock",
+  "Gets through 67% Danger: Nan’s baby monitor",
+  "Expect 3.3 points, over 12 ways",
+]

@@ -30,8 +30,10 @@
 .gadget-card {
   display: flex;
   flex: 1;
+  flex-wrap: wrap;
+  align-content: center;
   align-items: center;
-  gap: 12px;
+  gap: 0 12px;
   width: 100%;
   padding: 5px 10px;
   border: 2px solid transparent;

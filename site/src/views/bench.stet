@@ -5,13 +5,15 @@ import extra/sortable/dragging
 import ../rules/deal { Deal, Die, dice_each }
 import ../rules/draft { Draft }
 import ../rules/hand { Hand }
+import ../rules/odds { Odds }
 import ../rules/seats { Gadget, Place, Seat, gadgets_each }
 import ../rules/words
 import ../session
 import ./die { DieFace }
+import ./forecast { CardOdds }
 import ./gadget_card { GadgetFacts }
 
-pub view Bench(dealt: Deal, seat: Seat, edit draft: Draft, edit inspected: Gadget?) {
+pub view Bench(dealt: Deal, seat: Seat, forecast: Odds?, edit draft: Draft, edit inspected: Gadget?) {
   // Whether the latest press became a drag. If that ends on the card where it began, the browser
   // sends a click too, which mustn't take the die back.
   var was_dragged = false
@@ -97,6 +99,7 @@ pub view Bench(dealt: Deal, seat: Seat, edit draft: Draft, edit inspected: Gadge
           "wait"
         }
       </span>
+      <CardOdds house={dealt.house} forecast={forecast} place={place}/>
     </button>
   }
   <button

@@ -3,12 +3,14 @@
 import icons { Icon }
 import ../rules/deal { Deal, Round }
 import ../rules/draft { Draft }
+import ../rules/odds
 import ../rules/seats { Gadget, Seat, gadget_count }
 import ../rules/words
 import ../session
 import ./bench { Bench }
 import ./briefing { Briefing }
 import ./die { DieFace }
+import ./forecast { Expectation }
 import ./house_map { HouseMap, Token }
 import ./rivals { Rivals }
 import ./scoreboard { Scoreboard }
@@ -18,6 +20,8 @@ pub view Planning(dealt: Deal, round: Round, seat: Seat) {
   var has_rolled = false
   var draft = Draft(seat)
   var inspected: Gadget? = none
+
+  live forecast = odds.work_out(dealt, @draft)
 
   fn name(gadget: Gadget) -> Text {
     words.capitalized(words.owned(session.setup, dealt.house, gadget))
@@ -79,13 +83,14 @@ pub view Planning(dealt: Deal, round: Round, seat: Seat) {
   </section>
   <section class="side-area panel seat-{seat}" on.keydown.escape={@draft.let_go()}>
     if @has_rolled {
-      <Bench dealt={dealt} seat={seat} draft={edit @draft} inspected={edit @inspected}/>
+      <Bench dealt={dealt} seat={seat} forecast={@forecast} draft={edit @draft} inspected={edit @inspected}/>
     } else {
       <Briefing round={round} seat={seat} on.roll={@has_rolled = true}/>
     }
   </section>
   <div class="wide-area trying" on.keydown.escape={@draft.let_go()}>
     if @has_rolled {
+      <Expectation forecast={@forecast}/>
       <div class="try-buttons">
         <button class="small" disabled={not @draft.has_guesses()} on.click={@draft.clear_guesses()}>
           <Icon name={icons.eraser}/>"Clear guesses"
