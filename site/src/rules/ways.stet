@@ -1,6 +1,8 @@
 // The ways that a round could go, for all that the person who's planning knows. Nothing here is
 // given a real plan.
-import ./deal { Plan, Plans, all_plans }
+import ./air { Wait }
+import ./broadcast { Broadcast }
+import ./deal { Deal, Plan, Plans, all_plans }
 import ./draft { Draft }
 import ./hand { Hand }
 import ./seats { Gadget }
@@ -28,9 +30,24 @@ pub fn all(draft: Draft) -> List<Plans> {
   found
 }
 
-fn completions(hand: Hand) -> List<Plan> {
-  all_plans.filter(plan => fits(hand, plan))
+// The way that's rehearsed, once the person's own three dice are placed.
+pub fn rehearsal(dealt: Deal, draft: Draft) -> Broadcast? {
+  if draft.plan() is none { return none }
+  plans = [
+    lowest_completion(draft.hands[0], dealt.rolls[0]),
+    lowest_completion(draft.hands[1], dealt.rolls[1]),
+    lowest_completion(draft.hands[2], dealt.rolls[2]),
+  ]
+  Broadcast(dealt, plans)
 }
+
+// Each gadget without a die takes the lowest that's free, from the top card down.
+fn lowest_completion(hand: Hand, roll: [Wait; deal.dice_each]) -> Plan {
+  completions(hand).min_by(plan => (roll[plan.dice[0]], roll[plan.dice[1]], roll[plan.dice[2]]))
+    else panic("a die is on two gadgets")
+}
+
+fn completions(hand: Hand) -> List<Plan> { all_plans.filter(plan => fits(hand, plan)) }
 
 fn fits(hand: Hand, plan: Plan) -> Bool {
   [0, 1, 2].all(place => hand.placed[place] is none or hand.placed[place] == plan.dice[place])

@@ -10,10 +10,10 @@
   border-radius: 50%;
   background: none;
   touch-action: none;
-  animation: tumble 0.6s cubic-bezier(0.2, 0.8, 0.3, 1.1) backwards;
   transition: translate 0.15s, opacity 0.15s;
 }
 
+.tumbling .rolled { animation: tumble 0.6s cubic-bezier(0.2, 0.8, 0.3, 1.1) backwards }
 .rolled :global(svg), .socket :global(svg) { width: 100%; height: 100%; cursor: grab; touch-action: none }
 .rolled:hover { translate: 0 -2px }
 .rolled.placed { opacity: 0.3 }

@@ -13,7 +13,14 @@ import ./die { DieFace }
 import ./forecast { CardOdds }
 import ./gadget_card { GadgetFacts }
 
-pub view Bench(dealt: Deal, seat: Seat, forecast: Odds?, edit draft: Draft, edit inspected: Gadget?) {
+pub view Bench(
+  dealt: Deal,
+  seat: Seat,
+  forecast: Odds?,
+  is_just_rolled: Bool,
+  edit draft: Draft,
+  edit inspected: Gadget?,
+) {
   // Whether the latest press became a drag. If that ends on the card where it began, the browser
   // sends a click too, which mustn't take the die back.
   var was_dragged = false
@@ -52,7 +59,7 @@ pub view Bench(dealt: Deal, seat: Seat, forecast: Odds?, edit draft: Draft, edit
   }
 
   <div class="tray">
-    <div class="dice" role="group" aria-label="Your dice">
+    <div class="dice" class.tumbling={is_just_rolled} role="group" aria-label="Your dice">
       for die in 0..dice_each {
         <button
           class="plain rolled"
@@ -61,7 +68,7 @@ pub view Bench(dealt: Deal, seat: Seat, forecast: Odds?, edit draft: Draft, edit
           style.animation-delay="{die * 70}ms"
           aria-label="Die showing {@roll[die]}"
           aria-pressed={@hand.chosen == :die(die)}
-          autofocus={die == 0}
+          autofocus={is_just_rolled and die == 0}
           on.pointerdown={grab(die, event.handle)}
           on.click={@draft.tap_die(seat, die)}
         >

@@ -1,10 +1,11 @@
-// One person's turn: they roll their dice, put them on their gadgets, and may guess at their
-// rivals'.
+// One person's turn: they roll their dice, put them on their gadgets, and may try the plan out.
 import icons { Icon }
+import ../rules/broadcast { Broadcast }
 import ../rules/deal { Deal, Round }
 import ../rules/draft { Draft }
 import ../rules/odds
 import ../rules/seats { Gadget, Seat, gadget_count }
+import ../rules/ways
 import ../rules/words
 import ../session
 import ./bench { Bench }
@@ -12,6 +13,7 @@ import ./briefing { Briefing }
 import ./die { DieFace }
 import ./forecast { Expectation }
 import ./house_map { HouseMap, Token }
+import ./replay { Replay }
 import ./rivals { Rivals }
 import ./scoreboard { Scoreboard }
 import ./signals { Earshot }
@@ -20,8 +22,13 @@ pub view Planning(dealt: Deal, round: Round, seat: Seat) {
   var has_rolled = false
   var draft = Draft(seat)
   var inspected: Gadget? = none
+  var rehearsal: Broadcast? = none
+  var has_rehearsed = false
 
   live forecast = odds.work_out(dealt, @draft)
+
+  // Coming back from a rehearsal mustn't look like another roll.
+  live is_just_rolled = @has_rolled and not @has_rehearsed
 
   fn name(gadget: Gadget) -> Text {
     words.capitalized(words.owned(session.setup, dealt.house, gadget))
@@ -32,11 +39,22 @@ pub view Planning(dealt: Deal, round: Round, seat: Seat) {
     if @has_rolled { @draft.tap_gadget(gadget) }
   }
 
+  fn rehearse() {
+    @rehearsal = ways.rehearsal(dealt, @draft)
+    (@has_rehearsed, @inspected) = (true, none)
+  }
+
   // Another tab's game may have come round to this very turn, and then the screen stays.
   task forget_guesses {
     restart on session.catch_ups
 
     @draft.clear_guesses()
+    @rehearsal = none
+  }
+
+  if @rehearsal is some(aired) {
+    <Replay aired={aired} is_rehearsal={true} on.back={@rehearsal = none}/>
+    return
   }
 
   <Scoreboard/>
@@ -83,7 +101,14 @@ pub view Planning(dealt: Deal, round: Round, seat: Seat) {
   </section>
   <section class="side-area panel seat-{seat}" on.keydown.escape={@draft.let_go()}>
     if @has_rolled {
-      <Bench dealt={dealt} seat={seat} forecast={@forecast} draft={edit @draft} inspected={edit @inspected}/>
+      <Bench
+        dealt={dealt}
+        seat={seat}
+        forecast={@forecast}
+        is_just_rolled={@is_just_rolled}
+        draft={edit @draft}
+        inspected={edit @inspected}
+      />
     } else {
       <Briefing round={round} seat={seat} on.roll={@has_rolled = true}/>
     }
@@ -92,11 +117,25 @@ pub view Planning(dealt: Deal, round: Round, seat: Seat) {
     if @has_rolled {
       <Expectation forecast={@forecast}/>
       <div class="try-buttons">
+        <button
+          class="small"
+          disabled={@draft.plan() is none}
+          autofocus={@has_rehearsed}
+          on.click={rehearse()}
+        >
+          <Icon name={icons.drama}/>"Rehearse"
+        </button>
         <button class="small" disabled={not @draft.has_guesses()} on.click={@draft.clear_guesses()}>
           <Icon name={icons.eraser}/>"Clear guesses"
         </button>
       </div>
     }
-    <Rivals dealt={dealt} has_rolled={@has_rolled} draft={edit @draft} inspected={edit @inspected}/>
+    <Rivals
+      dealt={dealt}
+      has_rolled={@has_rolled}
+      is_just_rolled={@is_just_rolled}
+      draft={edit @draft}
+      inspected={edit @inspected}
+    />
   </div>
 }

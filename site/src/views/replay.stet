@@ -1,4 +1,4 @@
-// Plays a revealed round back.
+// Plays a revealed round back, or else a rehearsal, which scores nothing and can't move the game on.
 import icons { Icon }
 import ../rules/broadcast { Broadcast }
 import ../rules/seats
@@ -10,7 +10,7 @@ import ./scoreboard { Scoreboard }
 import ./timeline { Legend, Timeline }
 import ./what_if { WhatIf }
 
-pub view Replay(aired: Broadcast) {
+pub view Replay(aired: Broadcast, is_rehearsal: Bool = false, on.back) {
   // The slot under the playhead, and the furthest that it has been. The end is one past the last
   // slot.
   var now = 0
@@ -69,7 +69,17 @@ pub view Replay(aired: Broadcast) {
     @is_playing = false
   }
 
-  <Scoreboard gains={seats.all_seats.map(seat => aired.score_before(seat, @scored_until))}/>
+  if is_rehearsal {
+    <div class="rehearsal">
+      <Scoreboard/>
+      <header class="imagined">
+        <p class="eyebrow">"Rehearsal (this one doesn’t count)"</p>
+        <button class="go" on.click={on.back()}>"Back to planning"</button>
+      </header>
+    </div>
+  } else {
+    <Scoreboard gains={seats.all_seats.map(seat => aired.score_before(seat, @scored_until))}/>
+  }
   <LiveMap aired={@shown} now={@now}/>
   <section class="wide-area panel" aria-label="Timeline">
     <div class="controls">
@@ -94,7 +104,7 @@ pub view Replay(aired: Broadcast) {
     <Commentary aired={@shown} seen={@seen} on.seek={seek(value)}/>
     if @imagined is not none {
       <button class="go" on.click={stop_imagining()}>"Back to what happened"</button>
-    } else {
+    } else if not is_rehearsal {
       for seat, player in session.setup.players key seat {
         if player == :person and @seen == @end {
           <WhatIf aired={aired} seat={seat} on.watch={imagine(value)}/>

@@ -4,7 +4,7 @@ import ../helpers { open_breakfast }
 with test_tabs
 
 // Reads a lane's cells back from the drawing, in the marks that helpers.tests uses.
-fn lane(tab: BrowserTab, gadget: Int) -> Text {
+pub fn lane(tab: BrowserTab, gadget: Int) -> Text {
   var marks = ""
   for slot in 0..tab.count(css("#lane-{gadget} .cell")) {
     cell = "#lane-{gadget} > svg:nth-of-type({slot + 1})"

@@ -10,7 +10,13 @@ import ../session
 import ./die { DieFace }
 import ./gadget_card { GadgetFacts }
 
-pub view Rivals(dealt: Deal, has_rolled: Bool, edit draft: Draft, edit inspected: Gadget?) {
+pub view Rivals(
+  dealt: Deal,
+  has_rolled: Bool,
+  is_just_rolled: Bool,
+  edit draft: Draft,
+  edit inspected: Gadget?,
+) {
   <div class="rivals">
     for seat in 0..seat_count {
       if seat == @draft.seat { continue }
@@ -22,7 +28,7 @@ pub view Rivals(dealt: Deal, has_rolled: Bool, edit draft: Draft, edit inspected
             <h2>{name}</h2>
             <p><Icon name={icons.eye_off}/>"Plays three of these, in secret"</p>
           </hgroup>
-          <div class="roll" class.tumbling={has_rolled}>
+          <div class="roll" class.tumbling={is_just_rolled}>
             for die, face in dealt.rolls[seat] key die {
               if has_rolled {
                 <button
