@@ -16,6 +16,13 @@ test "the rules open and close without disturbing a half-made plan" {
   expect not tab.is_visible("Ties collide") and tab.texts(css(".socket text")) == ["9"]
 }
 
+test "the rules explain how to try a plan, and warn that rivals aren't random" {
+  tab = open_game(solo)
+  tab.click("How to play")
+  expect tab.texts(css("dialog b")) == ["Guesses.", "Odds.", "Rehearsals."]
+  expect tab.has_text(css("dialog"), "real rivals don’t choose at random")
+}
+
 test "a new game has the house and the players that were chosen" {
   tab = open_tab("/")
   tab.click("New game")

@@ -62,4 +62,19 @@
 .gadget-card .socket:has(.sr-only) { outline: none }
 .socket :global(svg) { animation: pop 0.25s }
 
-.carried { position: fixed; z-index: 1; width: 60px; translate: -50% -50%; rotate: -12deg; filter: drop-shadow(0 6px 6px rgb(0 0 0 / 0.5)); pointer-events: none }
+.carried { position: fixed; z-index: 2; width: 60px; translate: -50% -50%; rotate: -12deg; filter: drop-shadow(0 6px 6px rgb(0 0 0 / 0.5)); pointer-events: none }
+
+/* In one column, the rivals' own dice are a screen further down. */
+.rival-rolls { display: none }
+
+@media (max-width: 960px) {
+  .rival-rolls { display: flex; flex-wrap: wrap; gap: 0 16px; width: 100%; margin: 0; font-size: 13px }
+  .rival-rolls span { color: var(--seat); white-space: nowrap }
+  .rival-rolls b { font-size: 14px; word-spacing: 2px }
+}
+
+/* The dice, the cards and the button fit one screen, above the expected points. */
+@media (max-width: 440px) {
+  .prompt { order: 1; min-height: 2.6em }
+  .gadget-card { --emblem: 30px; column-gap: 8px; padding: 3px 8px; font-size: 13px }
+}

@@ -6,7 +6,7 @@ import ../rules/deal { Deal, Die, dice_each }
 import ../rules/draft { Draft }
 import ../rules/hand { Hand }
 import ../rules/odds { Odds }
-import ../rules/seats { Gadget, Place, Seat, gadgets_each }
+import ../rules/seats { Gadget, Place, Seat, gadgets_each, seat_count }
 import ../rules/words
 import ../session
 import ./die { DieFace }
@@ -80,6 +80,13 @@ pub view Bench(
       }
     </div>
     <p class="prompt" role="status">{prompt(dealt, seat, @hand)}</p>
+    <p class="rival-rolls">
+      for rival in 0..seat_count {
+        if rival == seat { continue }
+        numbers = dealt.rolls[rival].map(face => "{face}").join(" ")
+        <span class="seat-{rival}">"{words.player(session.setup, rival)} "<b>{numbers}</b></span>
+      }
+    </p>
     <DotKey dealt={dealt} seat={seat}/>
   </div>
   for place in 0..gadgets_each {

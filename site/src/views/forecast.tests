@@ -1,6 +1,7 @@
-import test_tabs { BrowserTab, css }
+import json
+import test_tabs { BrowserTab, css, open_blank_tab, wait }
 import ../helpers { assign, figures, guess, half_guessed, open_game, open_planned, solo, unguessed }
-import ../rules/game { Setup }
+import ../rules/game { Game, Setup, save_key }
 
 with test_tabs
 
@@ -79,4 +80,87 @@ test "halves round up, and a message that can be lost isn't given 100%" {
     "Gets through 13% Danger: Nan’s alarm clock, Nan’s baby monitor and Nan’s car",
     "Expect 3.3 points, over 576 ways",
   ]
+}
+
+// Case 2 of the ticket: each die and then its gadget, with a first guess for the scale that's
+// changed.
+const moves: List<Text> = [
+  "#die-0", "#card-0", "#die-3", "#card-1", "#die-1", "#card-2",
+  "#rival-die-1-0", "#rival-card-5", "#rival-die-1-3", "#rival-card-5",
+  "#rival-die-1-2", "#gadget-3", "#rival-die-2-2", "#rival-card-8",
+]
+
+fn is_on_screen(tab: BrowserTab, selector: Str) -> Bool {
+  tab.bounding_boxes(css(selector)).all(box => {
+    box.x >= 0.0 and box.x + box.width <= 360.0 and box.y >= 0.0 and box.y + box.height <= 640.0
+  })
+}
+
+fn rolled_on_phone(game: Game) -> BrowserTab {
+  tab = open_blank_tab()
+  tab.add_touch_screen()
+  tab.resize(360, 640)
+  tab.store(:local, save_key, json.encode(game))
+  tab.visit("/")
+  tab.tap(css(".go"))
+  wait(1s)
+  tab
+}
+
+test "on a phone the rivals' numbers are by your dice, and the expected points stay in view" {
+  set_time_limit(2m)
+  tab = rolled_on_phone(Game(solo))
+  expect tab.texts(css(".rival-rolls span")) == ["Nan 7 7 8 12", "Theo 6 6 10 12"]
+  expect is_on_screen(tab, ".rolled, .rival-rolls span")
+  for i, target in moves {
+    tab.tap(css(target))
+    wait(1s)
+    if i >= 5 {
+      expect (target, is_on_screen(tab, ".expectation")) == (target, true)
+    }
+
+    expect not tab.overflows_horizontally(css("html, main"))
+  }
+
+  expect figures(tab) == half_guessed
+  tab.tap("Rehearse")
+  wait(1s)
+  expect is_on_screen(tab, ".rehearsal header, .house")
+  tab.tap("Skip to the end")
+  expect not tab.overflows_horizontally(css("html, main"))
+  tab.tap("Back to planning")
+  expect figures(tab) == half_guessed and is_on_screen(tab, ".expectation")
+}
+
+// Moves the focus on, or back, until it reaches the target.
+fn tab_to(tab: BrowserTab, target: Str, key: Str) {
+  for _ in 0..40 {
+    if tab.is_focused(target) { return }
+    tab.press(key)
+  }
+
+  panic("the keys never got to {target}")
+}
+
+test "the keyboard alone can guess and rehearse, and the expected points never cover the focus" {
+  set_time_limit(3m)
+  tab = open_game(solo)
+  tab.resize(360, 640)
+  tab.press("enter")
+  wait(1s)
+  for i, target in moves {
+    is_earlier = if target.contains("die") { i != 6 and i != 12 } else { target == "#gadget-3" }
+    tab_to(tab, css(target), if is_earlier { "shift+tab" } else { "tab" })
+    tab.press(if i % 3 == 0 { "space" } else { "enter" })
+    expect not tab.bounding_box(css(target)).overlaps(tab.bounding_box(css(".expectation")))
+  }
+
+  expect figures(tab) == half_guessed
+  tab_to(tab, "Rehearse", "shift+tab")
+  tab.press("enter")
+  tab_to(tab, "Back to planning", "shift+tab")
+  tab.press("enter")
+  tab_to(tab, "Clear guesses", "tab")
+  tab.press("enter")
+  expect figures(tab) == unguessed
 }

@@ -23,6 +23,27 @@ pub view HelpDialog(on.close) {
     <h3>"Ties collide"</h3>
     <p>"Gadgets that reach zero together both talk, even if they can hear each other."</p>
     <Sketch tv="321XX#" toaster="321XX" outcome="Beware of a number that a rival has rolled too."/>
+    <h3>"Try a plan first"</h3>
+    <p>
+      <b>"Guesses."</b>
+      " Put a rival’s dice on that rival’s gadgets, as few or as many as you like. Guesses bind "
+      "nobody, and only last for your turn."
+    </p>
+    <p>
+      <b>"Odds."</b>
+      " Once your three dice are placed, the page plays out every way that your rivals could plan, "
+      "given your guesses. That’s 576 ways with none. Each card says how often its message gets "
+      "through, and which gadget overlaps it most often. The expected points are your average score."
+    </p>
+    <p>
+      <b>"Rehearsals."</b>
+      " “Rehearse” plays one of those ways, and it doesn’t count. A rival’s gadget with no guess "
+      "takes the lowest die that’s free, from the top card down."
+    </p>
+    <p>
+      "The odds count every way equally, but real rivals don’t choose at random. Neither odds nor "
+      "rehearsals know anyone’s real plan."
+    </p>
     <footer><button class="primary" on.click={on.close()}>"Got it"</button></footer>
   </dialog.Dialog>
 }
