@@ -1,5 +1,5 @@
 import test_tabs { BrowserTab, css, open_tab }
-import ../helpers { assign, open_game, solo, two_people }
+import ../helpers { assign, guesses, open_game, solo, two_people }
 
 with test_tabs
 
@@ -150,5 +150,23 @@ test "a key that's held down counts once, on every kind of control that makes a 
     once = after_holding(tab, target, "enter", 0)
     expect once != ["3", "Which gadget should wait 9?"]
     for key in ["enter", "space"] { expect after_holding(tab, target, key, 1) == once }
+  }
+}
+
+test "a key that's held down counts once when guessing too" {
+  set_time_limit(2m)
+  tab = rolled()
+  for gadget in ["#rival-card-5", "#gadget-5"] {
+    for key in ["enter", "space"] {
+      for target in ["#rival-die-1-3", gadget] {
+        tab.focus(css(target))
+        tab.key_down(key)
+        tab.key_repeat(key)
+        tab.key_up(key)
+      }
+
+      expect guesses(tab) == "- - 12 - - -"
+      tab.click("Clear guesses")
+    }
   }
 }
