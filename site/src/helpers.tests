@@ -65,14 +65,16 @@ pub fn guess(tab: BrowserTab, gadget: Int, die: Int) {
 
 // The number that's guessed for each of the rivals' gadgets, from the top down, or else a dash.
 pub fn guesses(tab: BrowserTab) -> Text {
-  tab.texts(css(".guess")).map(text => {
-    number = text.replace("guess", "").trim()
-    Text(if number == "" { "-" } else { number })
-  }).join(" ")
+  tab.texts(css(".guess"))
+    .map(text => {
+      number = text.replace("guess", "").trim()
+      Text(if number == "" { "-" } else { number })
+    })
+    .join(" ")
 }
 
-// At breakfast in house 7, the laptop has 3, the car 9 and the toaster 7. Nan has rolled 7, 7, 8 and
-// 12, and Theo 6, 6, 10 and 12.
+// At breakfast in house 7, the laptop has 3, the car 9 and the toaster 7. Nan has rolled 7, 7, 8
+// and 12, and Theo 6, 6, 10 and 12.
 pub fn open_planned() -> BrowserTab {
   tab = open_game(solo)
   tab.click("Roll the dice")

@@ -2,10 +2,10 @@
 // given a real plan.
 import ./air { Wait }
 import ./broadcast { Broadcast }
-import ./deal { Deal, Plan, Plans, all_plans }
+import ./deal { Deal, Die, Plan, Plans, all_plans }
 import ./draft { Draft }
 import ./hand { Hand }
-import ./seats { Gadget }
+import ./seats { Gadget, Place, Seat }
 
 // Whether every die that's been placed, as the person's own or as a guess, is where these plans
 // have it.
@@ -19,11 +19,77 @@ pub spec fn agrees(draft: Draft, plans: Plans) -> Bool {
 pub fn all(draft: Draft) -> List<Plans> {
   claim every plans: Plans { result.has(plans) == agrees(draft, plans) }
 
-  choices = draft.hands.map(hand => completions(hand))
+  // No way counts for more than another.
+  claim has_no_repeats(result)
+
+  prove every plans: Plans {
+    agrees(draft, plans)
+      == (fits(draft.hands[0], plans[0])
+        and fits(draft.hands[1], plans[1])
+        and fits(draft.hands[2], plans[2]))
+  } by {
+    agrees_if_all_fit(draft, plans)
+  }
+
+  combined(completions(draft.hands[0]), completions(draft.hands[1]), completions(draft.hands[2]))
+}
+
+proof fn agrees_if_all_fit(draft: Draft, plans: Plans) {
+  claim agrees(draft, plans)
+    == (fits(draft.hands[0], plans[0])
+      and fits(draft.hands[1], plans[1])
+      and fits(draft.hands[2], plans[2]))
+
+  prove every seat: Seat {
+    every place: Place {
+      draft.die_on(3 * seat + place) == draft.hands[seat].placed[place]
+    }
+  }
+}
+
+spec fn has_no_repeats<T: Equal>(items: [T]) -> Bool {
+  every later in 0..items.size {
+    every earlier in 0..later { items[earlier] != items[later] }
+  }
+}
+
+fn combined(firsts: [Plan], seconds: [Plan], thirds: [Plan]) -> List<Plans> {
+  proved require has_no_repeats(firsts) and has_no_repeats(seconds) and has_no_repeats(thirds)
+  claim has_no_repeats(result)
+  claim every plans: Plans {
+    result.has(plans) == (firsts.has(plans[0]) and seconds.has(plans[1]) and thirds.has(plans[2]))
+  }
+
   var found = List<Plans>()
-  for first in choices[0] {
-    for second in choices[1] {
-      for third in choices[2] { found.push([first, second, third]) }
+  for i, first in firsts {
+    invariant has_no_repeats(found)
+    invariant every plans: Plans {
+      found.has(plans)
+        == (firsts[..i].has(plans[0]) and seconds.has(plans[1]) and thirds.has(plans[2]))
+    }
+
+    spec before_first = found
+    for j, second in seconds {
+      invariant has_no_repeats(found)
+      invariant every plans: Plans {
+        found.has(plans)
+          == (before_first.has(plans)
+            or (plans[0] == first and seconds[..j].has(plans[1]) and thirds.has(plans[2])))
+      }
+
+      spec before_second = found
+      for k, third in thirds {
+        invariant has_no_repeats(found)
+        invariant every plans: Plans {
+          found.has(plans)
+            == (before_second.has(plans)
+              or (plans[0] == first and plans[1] == second and thirds[..k].has(plans[2])))
+        }
+
+        way: Plans = [first, second, third]
+        prove not found.has(way)
+        found.push(way)
+      }
     }
   }
 
@@ -32,6 +98,14 @@ pub fn all(draft: Draft) -> List<Plans> {
 
 // The way that's rehearsed, once the person's own three dice are placed.
 pub fn rehearsal(dealt: Deal, draft: Draft) -> Broadcast? {
+  claim (result is none) == (draft.plan() is none)
+  claim if result is some(aired) { aired.dealt == dealt and agrees(draft, aired.plans) }
+  claim if result is some(aired) {
+    every seat: Seat {
+      takes_lowest(draft.hands[seat], dealt.rolls[seat], aired.plans[seat])
+    }
+  }
+
   if draft.plan() is none { return none }
   plans = [
     lowest_completion(draft.hands[0], dealt.rolls[0]),
@@ -41,13 +115,73 @@ pub fn rehearsal(dealt: Deal, draft: Draft) -> Broadcast? {
   Broadcast(dealt, plans)
 }
 
-// Each gadget without a die takes the lowest that's free, from the top card down.
-fn lowest_completion(hand: Hand, roll: [Wait; deal.dice_each]) -> Plan {
-  completions(hand).min_by(plan => (roll[plan.dice[0]], roll[plan.dice[1]], roll[plan.dice[2]]))
-    else panic("a die is on two gadgets")
+// If every die is placed on the number that it really has, the real round is the rehearsed one. It
+// doesn't matter which of two equal dice was used.
+pub proof fn right_guesses_come_true(dealt: Deal, draft: Draft, real: Plans) {
+  require every gadget: Gadget {
+    draft.die_on(gadget) is some(die) and dealt.rolls[gadget / 3][die] == dealt.face(real, gadget)
+  }
+
+  claim rehearsal(dealt, draft) is some(aired) and aired.bursts == dealt.play(real)
+
+  prove every place: Place {
+    draft.die_on(3 * draft.seat + place) == draft.hands[draft.seat].placed[place]
+  }
+
+  prove draft.plan() is not none
+
+  aired = rehearsal(dealt, draft) else return
+  deal.plays_out_one_way(dealt, real, aired.bursts, dealt.play(real))
 }
 
-fn completions(hand: Hand) -> List<Plan> { all_plans.filter(plan => fits(hand, plan)) }
+// Each gadget without a die takes the lowest that's free, from the top card down.
+spec fn takes_lowest(hand: Hand, roll: [Wait; deal.dice_each], plan: Plan) -> Bool {
+  every place: Place {
+    every die: Die {
+      spec is_free = not hand.placed.has(some(die))
+        and every above in 0..place { plan.dice[above] != die }
+      if hand.placed[place] is none and is_free { roll[plan.dice[place]] <= roll[die] }
+    }
+  }
+}
+
+fn lowest_completion(hand: Hand, roll: [Wait; deal.dice_each]) -> Plan {
+  claim fits(hand, result) and takes_lowest(hand, roll, result)
+
+  top = hand.placed[0] else lowest_free(roll, hand.placed)
+  middle = hand.placed[1] else lowest_free(roll, [top, none, hand.placed[2]])
+  bottom = hand.placed[2] else lowest_free(roll, [top, middle, none])
+  Plan { dice: [top, middle, bottom] }
+}
+
+fn lowest_free(roll: [Wait; deal.dice_each], taken: [Die?; 3]) -> Die {
+  claim not taken.has(some(result))
+  claim every die: Die { taken.has(some(die)) or roll[result] <= roll[die] }
+
+  dice: List<Die> = [0, 1, 2, 3]
+  prove every die: Die { dice.has(die) }
+  dice.filter(die => not taken.has(some(die))).min_by(die => roll[die])
+    else panic("no die is spare")
+}
+
+fn completions(hand: Hand) -> List<Plan> {
+  claim every plan: Plan { result.has(plan) == fits(hand, plan) }
+  claim has_no_repeats(result)
+
+  prove every plan: Plan { all_plans.has(plan) } by { deal.is_listed(plan) }
+  prove has_no_repeats(all_plans)
+  var found = List<Plan>()
+  for at, plan in all_plans {
+    invariant has_no_repeats(found)
+    invariant every other: Plan {
+      found.has(other) == (all_plans[..at].has(other) and fits(hand, other))
+    }
+
+    if fits(hand, plan) { found.push(plan) }
+  }
+
+  found
+}
 
 fn fits(hand: Hand, plan: Plan) -> Bool {
   [0, 1, 2].all(place => hand.placed[place] is none or hand.placed[place] == plan.dice[place])

@@ -1,4 +1,5 @@
-// Plays a revealed round back, or else a rehearsal, which scores nothing and can't move the game on.
+// Plays a revealed round back, or else a rehearsal, which scores nothing and can't move the game
+// on.
 import icons { Icon }
 import ../rules/broadcast { Broadcast }
 import ../rules/seats
