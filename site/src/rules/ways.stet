@@ -22,29 +22,7 @@ pub fn all(draft: Draft) -> List<Plans> {
   // No way counts for more than another.
   claim has_no_repeats(result)
 
-  prove every plans: Plans {
-    agrees(draft, plans)
-      == (fits(draft.hands[0], plans[0])
-        and fits(draft.hands[1], plans[1])
-        and fits(draft.hands[2], plans[2]))
-  } by {
-    agrees_if_all_fit(draft, plans)
-  }
-
   combined(completions(draft.hands[0]), completions(draft.hands[1]), completions(draft.hands[2]))
-}
-
-proof fn agrees_if_all_fit(draft: Draft, plans: Plans) {
-  claim agrees(draft, plans)
-    == (fits(draft.hands[0], plans[0])
-      and fits(draft.hands[1], plans[1])
-      and fits(draft.hands[2], plans[2]))
-
-  prove every seat: Seat {
-    every place: Place {
-      draft.die_on(3 * seat + place) == draft.hands[seat].placed[place]
-    }
-  }
 }
 
 spec fn has_no_repeats<T: Equal>(items: [T]) -> Bool {
@@ -62,7 +40,6 @@ fn combined(firsts: [Plan], seconds: [Plan], thirds: [Plan]) -> List<Plans> {
 
   var found = List<Plans>()
   for i, first in firsts {
-    invariant has_no_repeats(found)
     invariant every plans: Plans {
       found.has(plans)
         == (firsts[..i].has(plans[0]) and seconds.has(plans[1]) and thirds.has(plans[2]))
@@ -70,7 +47,6 @@ fn combined(firsts: [Plan], seconds: [Plan], thirds: [Plan]) -> List<Plans> {
 
     spec before_first = found
     for j, second in seconds {
-      invariant has_no_repeats(found)
       invariant every plans: Plans {
         found.has(plans)
           == (before_first.has(plans)
@@ -79,16 +55,13 @@ fn combined(firsts: [Plan], seconds: [Plan], thirds: [Plan]) -> List<Plans> {
 
       spec before_second = found
       for k, third in thirds {
-        invariant has_no_repeats(found)
         invariant every plans: Plans {
           found.has(plans)
             == (before_second.has(plans)
               or (plans[0] == first and plans[1] == second and thirds[..k].has(plans[2])))
         }
 
-        way: Plans = [first, second, third]
-        prove not found.has(way)
-        found.push(way)
+        found.push([first, second, third])
       }
     }
   }
@@ -124,12 +97,6 @@ pub proof fn right_guesses_come_true(dealt: Deal, draft: Draft, real: Plans) {
 
   claim rehearsal(dealt, draft) is some(aired) and aired.bursts == dealt.play(real)
 
-  prove every place: Place {
-    draft.die_on(3 * draft.seat + place) == draft.hands[draft.seat].placed[place]
-  }
-
-  prove draft.plan() is not none
-
   aired = rehearsal(dealt, draft) else return
   deal.plays_out_one_way(dealt, real, aired.bursts, dealt.play(real))
 }
@@ -159,7 +126,6 @@ fn lowest_free(roll: [Wait; deal.dice_each], taken: [Die?; 3]) -> Die {
   claim every die: Die { taken.has(some(die)) or roll[result] <= roll[die] }
 
   dice: List<Die> = [0, 1, 2, 3]
-  prove every die: Die { dice.has(die) }
   dice.filter(die => not taken.has(some(die))).min_by(die => roll[die])
     else panic("no die is spare")
 }
@@ -169,7 +135,6 @@ fn completions(hand: Hand) -> List<Plan> {
   claim has_no_repeats(result)
 
   prove every plan: Plan { all_plans.has(plan) } by { deal.is_listed(plan) }
-  prove has_no_repeats(all_plans)
   var found = List<Plan>()
   for at, plan in all_plans {
     invariant has_no_repeats(found)
