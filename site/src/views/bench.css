@@ -29,7 +29,7 @@
 
 .gadget-card {
   display: flex;
-  flex: 1;
+  flex: 1 0 auto;
   flex-wrap: wrap;
   align-content: center;
   align-items: center;
@@ -73,7 +73,7 @@
   .rival-rolls b { font-size: 14px; word-spacing: 2px }
 }
 
-/* The dice, the cards and the button fit one screen, above the expected points. */
+/* This keeps the dice, the cards and the button to about one screen. */
 @media (max-width: 440px) {
   .prompt { order: 1; min-height: 2.6em }
   .gadget-card { --emblem: 30px; column-gap: 8px; padding: 3px 8px; font-size: 13px }
