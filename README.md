@@ -72,7 +72,8 @@ The page never suggests a plan, and someone who ignores all this needs no more t
 - **Guesses.** Once you've rolled, a rival's dice go on that rival's gadgets by tap or key, on a card
   or in the house, and are swapped and taken back as yours are. They're marked as guesses, and bind
   nobody. "Clear guesses" leaves your own dice. While a die is in hand, a tap on anyone else's gadget
-  moves nothing. Tapping a rival's gadget to look at it never disturbs your own plan.
+  moves nothing. Tapping a rival's gadget to look at it never disturbs your own plan. Only your own
+  dice can be dragged.
 - **Ways.** A way is one plan for each rival that agrees with the guesses. Equal dice count as
   different, so there are 576 with no guesses and one with six. All count equally.
 - **Odds** show while your three dice are placed. A card gives the share of the ways in which its
@@ -126,6 +127,19 @@ The page never suggests a plan, and someone who ignores all this needs no more t
   round, whose turn it is and whether the game is under way don't depend on what anyone chose.
 - **Dice.** No die is ever on two gadgets. Putting one down changes no other gadget, except to swap,
   and nor does taking one back.
+- **Guesses.** A turn starts with none. Tapping a player's die or gadget moves nobody else's dice, and
+  while someone else's die is in hand, tapping a gadget changes nothing. "Clear guesses" removes them
+  all and leaves your own dice. That a tap reaches the right player's dice is only tested.
+- **Odds.** The ways are just the plans that agree with your dice and guesses, each once. There are odds
+  just when your three dice are placed. Over those ways, a card counts the ones in which it scores, its
+  dangers are just the gadgets that share a slot with it most often, in the lanes' order, and the
+  points are your scores added up. It has no danger just when it always scores. Both roundings are as
+  the rules give them. If your guesses are right, a message that scores in every way isn't lost, and
+  one that scores in none is. That the ways number 576, or one with six guesses, is only tested.
+- **A rehearsal.** There is one just when your three dice are placed. It keeps your dice and guesses,
+  and gives each other gadget its owner's lowest free die, from the top card down. If all six guesses
+  have the right numbers, every gadget talks in the same slots in the real round. The odds and the
+  rehearsal are worked out from the open deal and your own dice and guesses, and are given no real plan.
 
 ### Where the proofs stop
 
@@ -166,17 +180,22 @@ storage, or from working a computer's plan out again. That's left to the tests o
   plan takes all 24 values, for the third person and for someone who plays alone. They don't compare
   pixels or sound. Locked plans are in the browser's storage, so someone with the developer tools
   could look. With New game open, only the words are compared, for each of the first person's plans.
+- That the odds match acting every way out, for 210 plans in all three seats. That guesses, odds and a
+  rehearsal read the same as each hidden plan takes all 24 values, for the second of two people, and
+  that the first one's guesses and rehearsal leave no trace. That trying a plan leaves the saved game
+  and the scores alone, and that guesses go when the turn ends or the tab catches up.
 - That the dice are even, and that a sharp rival beats a dozy one, which beats chance.
 - Saving, two tabs, a tab that has fallen behind, dragging, held keys, touch and a phone's screen.
+  Guessing is played by touch and by the keyboard alone, at 360 by 640.
   Tests turn the sound on, but don't listen.
 
 ## The code
 
 | In site/src | What it has |
 |-|-|
-| rules/ | The game, with no page in it. Start with air.stet, floor_plan.stet and game.stet |
+| rules/ | The game, with no page in it. Start with air.stet, floor_plan.stet and game.stet. For trying a plan, see draft.stet, ways.stet and odds.stet |
 | session.stet | The game that's being played, and saving it |
-| views/ | The three screens, which are planning, replay and finale, and their parts |
+| views/ | The three screens, which are planning, replay and finale, and their parts. A rehearsal is a replay inside planning |
 | sound.stet | A note for each gadget |
 | secrecy.tests, sight.tests | Tests that the page gives no plan away, by comparing two pages |
 
