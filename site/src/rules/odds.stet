@@ -124,7 +124,7 @@ spec fn is_nearest(whole: Int, top: Int, bottom: Int) -> Bool {
   2 * whole * bottom - bottom <= 2 * top < 2 * whole * bottom + bottom
 }
 
-fn rounded(top: Int, bottom: Int) -> Int {
+pub fn rounded(top: Int, bottom: Int) -> Int {
   require top >= 0 and bottom > 0
   claim is_nearest(result, top, bottom)
 

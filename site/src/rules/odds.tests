@@ -62,7 +62,7 @@ fn filled_in(dice: [Die?]) -> List<List<Int>> {
 }
 
 // Works the odds out from the ticket's words, by acting out each way a slot at a time.
-fn by_acting_out(dealt: Deal, seat: Int, dice: [Die?]) -> Odds {
+pub fn by_acting_out(dealt: Deal, seat: Int, dice: [Die?]) -> Odds {
   var count = 0, points = 0, through = [0, 0, 0], shared = [[0; 9]; 3]
   for robins in filled_in(dice[..3]) {
     for nans in filled_in(dice[3..6]) {
