@@ -23,6 +23,12 @@ test "the rules explain how to try a plan, and warn that rivals aren't random" {
   expect tab.has_text(css("dialog"), "real rivals don’t choose at random")
 }
 
+test "the rules say what par is" {
+  tab = open_game(solo)
+  tab.click("How to play")
+  expect tab.has_text(css("dialog"), "par, which is its expected points with no guesses")
+}
+
 test "a new game has the house and the players that were chosen" {
   tab = open_tab("/")
   tab.click("New game")

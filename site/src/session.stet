@@ -3,6 +3,7 @@ import storage
 import ./rules/deal { Deal, Plan }
 import ./rules/game { Game, Setup, save_key }
 import ./rules/house { HouseNumber }
+import ./rules/par
 import ./rules/seats { Seat }
 import ./rules/standings
 
@@ -31,6 +32,7 @@ pub live revealed = @current.revealed()
 pub live dealt = @round.map(round => Deal(@home, round))
 pub live history = standings.history(@home, @current)
 pub live totals = standings.totals(@history)
+pub live pars = par.shown(@home, @current)
 
 pub fn random_number() -> HouseNumber { 1 + Random.below(house.highest_number) }
 

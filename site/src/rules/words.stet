@@ -33,6 +33,9 @@ pub fn capitalized(text: Str) -> Text {
   "{first.upper_ascii()}{text.strip_prefix(first) else ""}"
 }
 
+// Gives "1.8" for 18.
+pub fn decimal(tenths: Int) -> Text { "{tenths / 10}.{tenths % 10}" }
+
 // Gives "a, b and c".
 pub fn listed(items: [Text], conjunction: Str = "and") -> Text {
   last = items.last() else return ""
@@ -63,4 +66,5 @@ const example = Setup { number: 1, players: [:computer(:dozy), :person, :compute
 expect verdict(example, [1]) == "You win!" and verdict(example, [2]) == "Theo wins!"
 expect verdict(example, [0, 1]) == "Robin and you share the win!"
 expect listed(["a"]) == "a" and listed(["a", "b", "c"], conjunction: "or") == "a, b or c"
+expect [0, 7, 40, 123].map(decimal) == ["0.0", "0.7", "4.0", "12.3"]
 expect capitalized("the TV") == "The TV" and capitalized("") == ""

@@ -22,8 +22,8 @@ pub view CardOdds(house: House, forecast: Odds?, place: Place) {
 pub view Expectation(forecast: Odds?) {
   <p class="expectation" class.known={forecast is not none} role="status">
     if forecast is some(found) {
-      tenths = found.expected_tenths()
-      "Expect {tenths / 10}.{tenths % 10} points, over {found.ways.with_noun("way", "ways")}"
+      points = words.decimal(found.expected_tenths())
+      "Expect {points} points, over {found.ways.with_noun("way", "ways")}"
     } else {
       "Place your three dice to see their odds."
     }

@@ -44,6 +44,11 @@ pub view HelpDialog(on.close) {
       "The odds count every way equally, but real rivals don’t choose at random. Neither odds nor "
       "rehearsals know anyone’s real plan."
     </p>
+    <h3>"Par"</h3>
+    <p>
+      "Once all three plans are in, the scoreboard shows each one’s par, which is its expected "
+      "points with no guesses, and the final result adds up each player’s five."
+    </p>
     <footer><button class="primary" on.click={on.close()}>"Got it"</button></footer>
   </dialog.Dialog>
 }

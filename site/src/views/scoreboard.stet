@@ -7,6 +7,8 @@ import ../session
 
 // `gains` has what each seat has scored so far in a round that's being played back.
 pub view Scoreboard(gains: [Int] = [0, 0, 0]) {
+  live par_label = if session.round is none { "Game par" } else { "Par" }
+
   <dl class="scoreboard" id="scores" aria-label="Scores">
     for seat in 0..seat_count {
       total = session.totals[seat] + gains[seat]
@@ -14,6 +16,9 @@ pub view Scoreboard(gains: [Int] = [0, 0, 0]) {
         <dt>{words.player(session.setup, seat)}</dt>
         if gains[seat] > 0 { <dd class="gain">"+{gains[seat]}"</dd> }
         <dd class="total" key={total}>"{total}"</dd>
+        if session.pars is some(pars) {
+          <dd class="par">"{@par_label} {words.decimal(pars[seat])}"</dd>
+        }
       </div>
     }
   </dl>
