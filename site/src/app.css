@@ -26,3 +26,9 @@ main {
   h1 { font-size: 16px }
   .tools span { position: absolute; clip-path: inset(50%); width: 1px; overflow: hidden }
 }
+
+/* The title and the buttons share a row, and the rounds have the second. */
+@media (max-width: 600px) {
+  h1 { flex: 1; font-size: 14px }
+  h1 img { width: 24px }
+}

@@ -253,6 +253,36 @@ test "planning and playback fit a phone, and playback starts with the house in v
   expect not tab.overflows_horizontally(css("main"))
 }
 
+test "the header takes two rows on a phone" {
+  set_time_limit(2m)
+  for (game, has_touch) in [
+    (Game(solo), false),
+    (game_at(solo, :movie_night), true),
+    (finished(solo), true),
+  ] {
+    tab = open_blank_tab()
+
+    // A touch screen has larger buttons.
+    if has_touch { tab.add_touch_screen() }
+    tab.resize(360, 640)
+    tab.store(:local, save_key, json.encode(game))
+    tab.visit("/")
+    title = tab.bounding_box(css("h1"))
+    tools = tab.bounding_box(css(".tools"))
+    rounds = tab.bounding_box(css(".rounds"))
+    expect title.x + title.width <= tools.x and tools.y < title.y + title.height
+    expect tools.y + tools.height <= rounds.y
+
+    // None of them wraps, or is cut off at the side.
+    expect title.height <= 24.0 and tools.height <= 36.0 and rounds.height <= 32.0
+    for box in tab.bounding_boxes(css("h1, .tools button, .rounds li")) {
+      expect 0.0 <= box.x and box.x + box.width <= 360.0
+    }
+
+    tab.close()
+  }
+}
+
 test "nothing breaks under random clicking" {
   set_time_limit(2m)
   open_game(solo).run_random_steps(60)
