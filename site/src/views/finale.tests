@@ -30,6 +30,26 @@ test "a whole game ends with the right winner, scores and awards" {
   expect tab.texts(css(".total")) == ["0", "0", "0"] and tab.is_visible("Roll the dice")
 }
 
+test "two digits fit inside their badge" {
+  set_time_limit(2m)
+  tab = play_whole_game()
+  nans_scale = tab.texts(css(".status-badge text")).find("+10") else panic("there's no +10")
+  for width in [360, 1280] {
+    tab.resize(width, 640)
+    text = tab.bounding_boxes(css(".status-badge text"))[nans_scale]
+    badge = tab.bounding_boxes(css(".status-badge .delivered"))[nans_scale]
+    radius = badge.width / 2.0
+
+    // The badge is round, so it's the text's corners that have to be inside.
+    for x in [text.x, text.x + text.width] {
+      for y in [text.y, text.y + text.height] {
+        (across, down) = (x - badge.x - radius, y - badge.y - radius)
+        expect across * across + down * down <= radius * radius
+      }
+    }
+  }
+}
+
 test "a tie for the most points is a shared win" {
   tab = open_saved(with_lowest_dice(26))
   expect tab.texts(css(".total")) == ["6", "15", "15"]

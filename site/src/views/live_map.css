@@ -4,6 +4,7 @@ text { fill: var(--ink); font-size: 15px; font-weight: 800; text-anchor: middle 
 .held { filter: grayscale(1) }
 .paused { fill: var(--chalk) }
 .delivered { fill: var(--clear) }
+.two-digits { font-size: 13.5px }
 .lost { fill: var(--crash) }
 .mark { stroke: var(--ink); stroke-width: 3; stroke-linecap: round }
 

@@ -61,8 +61,9 @@ pub view Badge(activity: Activity, points: Int) {
       }
       :talking | :clashing => {}
       :delivered => {
-        <circle class="delivered" r="15"/>
-        <text y="5">"+{points}"</text>
+        has_two_digits = points >= 10
+        <circle class="delivered" r={if has_two_digits { 19 } else { 15 }}/>
+        <text class.two-digits={has_two_digits} y="5">"+{points}"</text>
       }
       :lost => {
         <circle class="lost" r="15"/>
