@@ -21,6 +21,10 @@ pub fn Draft.die_on(self, gadget: Gadget) -> Die? {
 pub fn Draft.plan(self) -> Plan? { @hands[@seat].plan() }
 
 pub fn Draft.has_guesses(self) -> Bool {
+  claim result == any rival: Seat {
+    rival != @seat and any place: Place { @hands[rival].placed[place] is not none }
+  }
+
   seats.all_gadgets.any(gadget => seats.owner(gadget) != @seat and @die_on(gadget) is not none)
 }
 

@@ -120,7 +120,7 @@ fn commonest(counts: [Int]) -> List<Gadget> {
 }
 
 // Whether this is the nearest whole number to a fraction, with halves rounded up.
-spec fn is_nearest(whole: Int, top: Int, bottom: Int) -> Bool {
+pub spec fn is_nearest(whole: Int, top: Int, bottom: Int) -> Bool {
   2 * whole * bottom - bottom <= 2 * top < 2 * whole * bottom + bottom
 }
 

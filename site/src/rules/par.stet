@@ -13,10 +13,16 @@ const way_count = 576
 
 // The owner's score, added up over the ways. It's given no guess, and nobody else's plan.
 fn points(dealt: Deal, seat: Seat, plan: Plan) -> Int {
-  ways.all(unguessed(seat, plan)).sum(plans => deal.score(dealt.play(plans), seat))
+  spec played = ways.all(unguessed(seat, plan)).map(plans => dealt.play(plans))
+  claim result == played.sum(bursts => deal.score(bursts, seat))
+
+  rounds = ways.all(unguessed(seat, plan)).map(plans => dealt.play(plans))
+  rounds.sum(bursts => deal.score(bursts, seat))
 }
 
 fn unguessed(seat: Seat, plan: Plan) -> Draft {
+  claim result.seat == seat and result.plan() == plan and not result.has_guesses()
+
   var draft = Draft(seat)
   for place, die in plan.dice { draft.put(die, place) }
   draft
@@ -26,6 +32,22 @@ fn unguessed(seat: Seat, plan: Plan) -> Draft {
 // There are none while anyone is planning, since a par would give its plan away.
 pub fn shown(home: House, game: Game) -> List<Int>? {
   require home.number == game.setup.number
+  claim (result is none) == (game.turn() is not none)
+  claim if result is some(pars) { pars.size == seats.seat_count }
+  claim if game.round() is some(round) and game.revealed() is some(plans) {
+    result is some(pars) and every seat: Seat {
+      odds.is_nearest(pars[seat], 10 * points(Deal(home, round), seat, plans[seat]), 576)
+    }
+  }
+
+  // A game's par is the five exact pars, added up and rounded once.
+  claim if game.round() is none {
+    result is some(pars) and every seat: Seat {
+      spec played = standings.history(home, game)
+      spec exact = played.sum(aired => points(aired.dealt, seat, aired.plans[seat]))
+      odds.is_nearest(pars[seat], 10 * exact, 576)
+    }
+  }
 
   sums = if game.round() is some(round) {
     plans = try game.revealed()
@@ -37,4 +59,27 @@ pub fn shown(home: House, game: Game) -> List<Int>? {
   }
 
   sums.map(sum => odds.rounded(10 * sum, way_count))
+}
+
+// A par is exact, and it's just what "Expect" says for that plan with no guesses.
+pub fn is_what_was_expected(home: House, game: Game, draft: Draft) -> Bool {
+  require home.number == game.setup.number
+  claim result
+
+  round = game.round() else return true
+  plan = (game.revealed() else return true)[draft.seat]
+  if draft.plan() != plan or draft.has_guesses() { return true }
+
+  dealt = Deal(home, round)
+  expected = odds.work_out(dealt, draft) else return false
+  exact = points(dealt, draft.seat, plan)
+  pars = shown(home, game) else return false
+  fresh = unguessed(draft.seat, plan)
+  proof ways.are_same_unguessed(draft, fresh)
+  prove expected.ways == 576
+  prove expected.points == exact
+  prove odds.is_nearest(pars[draft.seat], 10 * exact, 576)
+  expected.ways == 576
+    and expected.points == exact
+    and pars[draft.seat] == expected.expected_tenths()
 }

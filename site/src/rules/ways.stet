@@ -25,6 +25,13 @@ pub fn all(draft: Draft) -> List<Plans> {
   combined(completions(draft.hands[0]), completions(draft.hands[1]), completions(draft.hands[2]))
 }
 
+// With no guesses a plan has the same 576 ways, however its dice came to be placed.
+pub proof fn are_same_unguessed(one: Draft, other: Draft) {
+  require one.seat == other.seat and one.plan() is not none and one.plan() == other.plan()
+  require not one.has_guesses() and not other.has_guesses()
+  claim all(one) == all(other) and all(one).size == 576
+}
+
 spec fn has_no_repeats<T: Equal>(items: [T]) -> Bool {
   every later in 0..items.size {
     every earlier in 0..later { items[earlier] != items[later] }
@@ -34,12 +41,14 @@ spec fn has_no_repeats<T: Equal>(items: [T]) -> Bool {
 fn combined(firsts: [Plan], seconds: [Plan], thirds: [Plan]) -> List<Plans> {
   proved require has_no_repeats(firsts) and has_no_repeats(seconds) and has_no_repeats(thirds)
   claim has_no_repeats(result)
+  claim result.size == firsts.size * seconds.size * thirds.size
   claim every plans: Plans {
     result.has(plans) == (firsts.has(plans[0]) and seconds.has(plans[1]) and thirds.has(plans[2]))
   }
 
   var found = List<Plans>()
   for i, first in firsts {
+    invariant found.size == i * seconds.size * thirds.size
     invariant every plans: Plans {
       found.has(plans)
         == (firsts[..i].has(plans[0]) and seconds.has(plans[1]) and thirds.has(plans[2]))
@@ -47,6 +56,7 @@ fn combined(firsts: [Plan], seconds: [Plan], thirds: [Plan]) -> List<Plans> {
 
     spec before_first = found
     for j, second in seconds {
+      invariant found.size == before_first.size + j * thirds.size
       invariant every plans: Plans {
         found.has(plans)
           == (before_first.has(plans)
@@ -55,6 +65,7 @@ fn combined(firsts: [Plan], seconds: [Plan], thirds: [Plan]) -> List<Plans> {
 
       spec before_second = found
       for k, third in thirds {
+        invariant found.size == before_second.size + k
         invariant every plans: Plans {
           found.has(plans)
             == (before_second.has(plans)
@@ -133,11 +144,15 @@ fn lowest_free(roll: [Wait; deal.dice_each], taken: [Die?; 3]) -> Die {
 fn completions(hand: Hand) -> List<Plan> {
   claim every plan: Plan { result.has(plan) == fits(hand, plan) }
   claim has_no_repeats(result)
+  claim if hand.plan() is some(only) { result == [only] }
+  claim if hand.placed.all(die => die is none) { result == all_plans }
 
   prove every plan: Plan { all_plans.has(plan) } by { deal.is_listed(plan) }
   var found = List<Plan>()
   for at, plan in all_plans {
     invariant has_no_repeats(found)
+    invariant if hand.plan() is some(only) { found.is_empty() or found == [only] }
+    invariant if hand.placed.all(die => die is none) { found == all_plans[..at] }
     invariant every other: Plan {
       found.has(other) == (all_plans[..at].has(other) and fits(hand, other))
     }
