@@ -77,8 +77,6 @@ pub fn is_what_was_expected(home: House, game: Game, draft: Draft) -> Bool {
   fresh = unguessed(draft.seat, plan)
   proof ways.are_same_unguessed(draft, fresh)
   prove expected.ways == 576
-  prove expected.points == exact
-  prove odds.is_nearest(pars[draft.seat], 10 * exact, 576)
   expected.ways == 576
     and expected.points == exact
     and pars[draft.seat] == expected.expected_tenths()

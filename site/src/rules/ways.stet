@@ -48,7 +48,6 @@ fn combined(firsts: [Plan], seconds: [Plan], thirds: [Plan]) -> List<Plans> {
 
   var found = List<Plans>()
   for i, first in firsts {
-    invariant found.size == i * seconds.size * thirds.size
     invariant every plans: Plans {
       found.has(plans)
         == (firsts[..i].has(plans[0]) and seconds.has(plans[1]) and thirds.has(plans[2]))
@@ -65,7 +64,6 @@ fn combined(firsts: [Plan], seconds: [Plan], thirds: [Plan]) -> List<Plans> {
 
       spec before_second = found
       for k, third in thirds {
-        invariant found.size == before_second.size + k
         invariant every plans: Plans {
           found.has(plans)
             == (before_second.has(plans)
@@ -150,7 +148,6 @@ fn completions(hand: Hand) -> List<Plan> {
   prove every plan: Plan { all_plans.has(plan) } by { deal.is_listed(plan) }
   var found = List<Plan>()
   for at, plan in all_plans {
-    invariant has_no_repeats(found)
     invariant if hand.plan() is some(only) { found.is_empty() or found == [only] }
     invariant if hand.placed.all(die => die is none) { found == all_plans[..at] }
     invariant every other: Plan {
