@@ -152,11 +152,15 @@ The page never suggests a plan, and someone who ignores all this needs no more t
   dangers are just the gadgets that share a slot with it most often, in the lanes' order, and the
   points are your scores added up. It has no danger just when it always scores. Both roundings are as
   the rules give them. If your guesses are right, a message that scores in every way isn't lost, and
-  one that scores in none is. That the ways number 576, or one with six guesses, is only tested.
+  one that scores in none is. There are 576 ways with no guesses. That six leave one is only tested.
 - **A rehearsal.** There is one just when your three dice are placed. It keeps your dice and guesses,
   and gives each other gadget its owner's lowest free die, from the top card down. If all six guesses
   have the right numbers, every gadget talks in the same slots in the real round. The odds and the
   rehearsal are worked out from the open deal and your own dice and guesses, and are given no real plan.
+- **Par.** There are pars just when nobody is still to plan, so none can give a plan away. A round's par
+  has the same 576 ways, points and rounding as "Expect" for that plan with no guesses, whatever the
+  others played. A finished game's is its five exact pars, added up and then rounded, with halves up.
+  That each figure is written out in its player's box is only tested.
 
 ### Where the proofs stop
 
@@ -201,6 +205,10 @@ storage, or from working a computer's plan out again. That's left to the tests o
   rehearsal read the same as each hidden plan takes all 24 values, for the second of two people, and
   that the first one's guesses and rehearsal leave no trace. That trying a plan leaves the saved game
   and the scores alone, and that guesses go when the turn ends or the tab catches up.
+- That the pars of three whole games match acting every way out. That the scoreboard keeps them through
+  playback, a what-if and a reload, and shows them for a game that was saved before there were any.
+- That nothing on the scoreboard overlaps at four widths from 360 to 1280, that the header takes two
+  rows at 360, and that "+10" is inside its badge.
 - That the dice are even, and that a sharp rival beats a dozy one, which beats chance.
 - Saving, two tabs, a tab that has fallen behind, dragging, held keys, touch and a phone's screen.
   Guessing is played by touch and by the keyboard alone, at 360 by 640.
@@ -210,7 +218,7 @@ storage, or from working a computer's plan out again. That's left to the tests o
 
 | In site/src | What it has |
 |-|-|
-| rules/ | The game, with no page in it. Start with air.stet, floor_plan.stet and game.stet. For trying a plan, see draft.stet, ways.stet and odds.stet |
+| rules/ | The game, with no page in it. Start with air.stet, floor_plan.stet and game.stet. For trying a plan, see draft.stet, ways.stet and odds.stet, and then par.stet |
 | session.stet | The game that's being played, and saving it |
 | views/ | The three screens, which are planning, replay and finale, and their parts. A rehearsal is a replay inside planning |
 | sound.stet | A note for each gadget |
