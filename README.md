@@ -108,65 +108,66 @@ The page never suggests a plan, and someone who ignores all this needs no more t
 
 ## What's proved
 
+These are proofs about the rules, in site/src/rules. What the page draws and says, and that it gives
+the rules the right house, round, seat and tap, is only tested.
+
 - **Scoring.** A message scores its length if none of its slots overlaps another transmission, and
   otherwise nothing. A player's score for a round is the sum for their three gadgets.
-- **Waiting.** A gadget starts straight after the quiet slot in which its owner's die runs out, having
-  paused for each slot in which it heard someone talking, and for no other reason. It never cuts in on
-  a gadget that it can hear. The lowest die is never held up, and nor is a gadget that hears nobody.
-  These rules leave just one outcome for a deal and its plans, and every round that's drawn or scored
-  is that outcome.
+- **Waiting.** A gadget starts straight after the quiet slot in which its die runs out. Its count
+  pauses in each slot in which it hears someone talking, and in no other. It never cuts in on a gadget
+  that it can hear. The lowest die is never held up, and nor is a gadget that hears nobody. The same
+  house, dice, messages and plans can play out in only one way, and that's the one that's scored.
 - **Totals.** Each finished round counts once, with its own dice and the plans that were made, and a
   total is the sum of those rounds. During playback a player gains the points of the messages that
   are over, and moving on adds just what the whole round scored. Those with the most points all win.
-- **Awards.** An award's holders are just the gadgets with the highest tally, if that's above 0, each
-  once and in the lanes' order. Gadgets with equal tallies both hold it or both don't. In a round, a
-  gadget ruins the length of each other message that's on the air and still whole as it starts. That's
-  nothing if it starts alone, and never more than the others lost. Adding up the tallies is only tested.
+- **Awards.** An award goes to every gadget with the highest tally, if that's above 0, and to no other.
+  They're listed once each, in the lanes' order. In a round, a gadget ruins the length of each other
+  message that's on the air and still whole as it starts. That's nothing if it starts alone, and never
+  more than the others lost. That each tally counts the right thing, over all five rounds, is only
+  tested.
 - **The movie.** If the movie is lost, the round's name ends in "movie", and if the TV cut in, it's "The
-  TV ruined its own movie". This takes it that only the TV has the movie and that no message is longer,
-  which is only tested. So is that no other round's name speaks of the movie.
-- **A game under way.** A new game isn't under way. It is from a person's first locked plan until the
-  last round is moved on from, and then no longer. That the dialog warns just then is only tested.
+  TV ruined its own movie". The proof assumes that only the TV has the movie, and that no message is
+  longer. Those two facts are only tested, and so is that no other round's name speaks of the movie.
+- **A game under way.** A game is under way from a person's first locked plan until the final result,
+  and at no other time.
 - **A round ends.** Once the dice are dealt, a computer always finds a plan, and any three plans play
   out within 66 slots. Neither can hang or panic.
-- **The timeline.** In each slot, a gadget's count, hold, talk or overlap is the one that the rules
-  give. Every crash is listed once, in order, with just the gadgets that were in it, and none that cut
-  in could hear those that it cut off. It's said to spoil just the messages that were whole until then,
-  and no message is lost without such a crash.
-- **The what-if.** It changes only that player's plan and scores more, and no plan would beat it. If
-  there's none, no plan would have scored more.
+- **The timeline.** In each slot, a gadget is counting, holding back, talking or overlapping just as
+  the rules say. Every crash is listed once, in order, with just the gadgets that were in it. A gadget
+  that cut in couldn't hear those that it cut off. A crash is blamed for just the messages that were
+  whole until then, and every lost message has a crash to blame.
+- **The what-if.** It changes only that player's plan, it scores more for them, and no plan of theirs
+  would beat it. If there's no what-if, no plan would have scored more.
 - **Hearing.** Two gadgets hear each other just when no point of the line between them is on a brick
   wall's rectangle, and that goes both ways.
 - **Fairness.** Every player is dealt one message of each of the round's lengths.
 - **Secrecy.** A computer's plan is worked out from the game's setup and the round alone, before any
   person plans, and nobody is asked to plan for it. Locking in a plan changes nobody else's, and can't
-  be done twice. The game gives the plans out to be played only once all three are in. Until then, the
-  round, whose turn it is and whether the game is under way don't depend on what anyone chose.
-- **Dice.** No die is ever on two gadgets. Putting one down changes no other gadget, except to swap,
-  and nor does taking one back.
-- **Guesses.** A turn starts with none. Tapping a player's die or gadget moves nobody else's dice, and
-  while someone else's die is in hand, tapping a gadget changes nothing. "Clear guesses" removes them
-  all and leaves your own dice. That a tap reaches the right player's dice is only tested.
-- **Odds.** The ways are just the plans that agree with your dice and guesses, each once. There are odds
-  just when your three dice are placed. Over those ways, a card counts the ones in which it scores, its
-  dangers are just the gadgets that share a slot with it most often, in the lanes' order, and the
-  points are your scores added up. It has no danger just when it always scores. Both roundings are as
-  the rules give them. If your guesses are right, a message that scores in every way isn't lost, and
-  one that scores in none is. There are 576 ways with no guesses. That six leave one is only tested.
-- **A rehearsal.** There is one just when your three dice are placed. It keeps your dice and guesses,
-  and gives each other gadget its owner's lowest free die, from the top card down. If all six guesses
-  have the right numbers, every gadget talks in the same slots in the real round. The odds and the
-  rehearsal are worked out from the open deal and your own dice and guesses, and are given no real plan.
-- **Par.** There are pars just when nobody is still to plan, so none can give a plan away. A round's par
-  has the same 576 ways, points and rounding as "Expect" for that plan with no guesses, whatever the
-  others played. A finished game's is its five exact pars, added up and then rounded, with halves up.
-  That each figure is written out in its player's box is only tested.
+  be done twice. The plans are revealed only once all three are in. Until then, the round, whose turn
+  it is and whether the game is under way don't depend on what anyone chose.
+- **Dice and guesses.** No die is ever on two gadgets. Putting one down or taking one back changes no
+  other gadget, except to swap. Tapping a player's die or gadget moves nobody else's dice, and while one
+  player's die is in hand, tapping another's gadget changes nothing. A turn starts with no guesses, and
+  "Clear guesses" removes them all and leaves your own dice. That a tap or a drag does move the die that
+  you chose is only tested.
+- **Odds.** There are odds just when your three dice are placed. They count every way that agrees with
+  your dice and guesses, once each, which is 576 with no guesses. Each card's percentage and dangers,
+  and the expected points, are counted and rounded as "Trying a plan" says. A card names no danger just
+  when it always scores. If your guesses are right, a message at 100% really scores, and one at 0% is
+  really lost. That six guesses leave exactly one way is only tested.
+- **A rehearsal.** You can rehearse just when your three dice are placed. It keeps your dice and
+  guesses, and gives each other gadget its owner's lowest free die, from the top card down. If all six
+  guesses have the right numbers, every gadget talks in the same slots in the real round. The odds and
+  the rehearsal use only what everyone can see and your own dice and guesses, and never a real plan.
+- **Par.** There are no pars while anyone has yet to plan, so none can give a plan away. At all other
+  times every player has one. A round's par is exactly what "Expect" gives for that plan with no
+  guesses, whatever the others played. A finished game's is its five exact pars, added up and then
+  rounded, with halves up.
 
 ### Where the proofs stop
 
-The proofs are about site/src/rules. None says what a view draws, or that session.stet and the views
-pass those rules the right house, round and seat. Apart from "A round ends", they're about calls that
-return, so that a house is always found and its dice dealt is only tested.
+Apart from "A round ends", the proofs say that an answer is right, and not that one always comes. That
+a house is always found and its dice dealt is only tested.
 
 Code that holds a whole `Game` can still read its secret plans, from its JSON or by finishing the round
 in a copy. So session.stet keeps it from the views. No claim stops a view from reading the browser's
