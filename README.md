@@ -12,13 +12,6 @@ only been tried in Chromium. It needs Node 22.15 or later to run and to test.
     stet prove          # proves its claims
     stet release        # writes the site to site/dist
 
-## A question for the owner
-
-**Is it right that pars wait until all three plans are in?** The ticket shows a player's par once their
-plan is locked in. But a par follows from the plan and the open dice, so anyone who's still planning
-could work back from it to the plan, and a computer's is locked in before anyone rolls. Plans have to
-stay secret, so no box shows a par until "Everyone talk!" is pressed.
-
 ## How to play
 
 1. Roll four twelve-sided dice. Everyone sees everyone's dice.
@@ -102,6 +95,8 @@ The page never suggests a plan, and someone who ignores all this needs no more t
   plan with no guesses, whatever was guessed and whatever the others played.
 - Once all three plans are in, each box on the scoreboard shows its player's, as in "Par 1.8", to one
   decimal with halves up. None shows while anyone is planning or rehearsing, or passing the device on.
+  A par follows from the plan and the open dice, so anyone who's still planning could work back from it
+  to the plan, and a computer's is locked in before anyone rolls.
 - It stays through playback, scrubbing, a what-if and a reload, and goes when the game moves on.
 - At the final result each box shows "Game par 12.3", which is the five exact pars added up and rounded
   once. Pars aren't saved, so older games have them too. They change no score, award or winner.
