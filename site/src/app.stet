@@ -1,13 +1,15 @@
 import icons { Icon }
 import ./rules/broadcast { Broadcast }
 import ./session
-import ./sound
+import ./sound { BrowserSpeaker, Speaker }
 import ./views/finale { Finale }
 import ./views/help { HelpDialog }
 import ./views/new_game { NewGameDialog }
 import ./views/planning { Planning }
 import ./views/replay { Replay }
 import ./views/scoreboard { RoundTrack }
+
+with Speaker = BrowserSpeaker {}
 
 type Sheet = help | new_game
 

@@ -17,12 +17,27 @@ pub fn toggle() {
   play([4])
 }
 
+pub fn play(talkers: List<Gadget>) {
+  if @is_on { Speaker.play(talkers) }
+}
+
+// Tests listen here.
+pub port Speaker {
+  play(talkers: List<Gadget>)
+}
+
+pub data BrowserSpeaker {}
+
+pub BrowserSpeaker is Speaker {
+  fn play(self, talkers: List<Gadget>) { ring_together(talkers) }
+}
+
 // One talker chimes, and several buzz out of tune.
-pub action play(talkers: List<Gadget>) {
+action ring_together(talkers: List<Gadget>) {
   // While the browser is holding sound back, only the latest notes wait for it.
   restart if running
 
-  if not @is_on or not window.supports("AudioContext") { return }
+  if not window.supports("AudioContext") { return }
   if @audio is none { @audio = AudioContext() }
   context = @audio else return
   if context.state == :suspended { await context.resume() }

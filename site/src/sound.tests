@@ -1,0 +1,46 @@
+import test_tabs { BrowserTab, becomes_true }
+import ./helpers { open_breakfast, open_planned }
+
+data FakeSpeaker {}
+
+FakeSpeaker is Speaker {
+  fn play(self, _talkers: List<Gadget>) {}
+}
+
+with test_tabs, Speaker = FakeSpeaker {}
+
+// The notes that sound during these steps. Those that sound together are joined by a plus.
+fn heard(steps: fn()) -> Text {
+  before = Speaker.play.calls.size
+  steps()
+  Speaker.play.calls[before..]
+    .map(call => call.args.talkers.map(talker => "{talker}").join("+"))
+    .filter(chord => chord != "")
+    .join(" ")
+}
+
+fn watch_until(tab: BrowserTab, slot: Int) {
+  expect becomes_true(30s, () => tab.value("Time slot") == "{slot}")
+}
+
+fn watch_to_the_end(tab: BrowserTab) { expect becomes_true(30s, () => tab.is_visible("Replay")) }
+
+test "someone who plays alone hears their rehearsal, from the laptop's note in slot 4" {
+  tab = open_planned()
+  expect heard(() => tab.click("Sound")) == "4"
+  tab.click("Rehearse")
+  expect heard(() => watch_until(tab, 3)) == ""
+  expect heard(() => watch_until(tab, 4)) == "0"
+}
+
+// These are the talkers in helpers.tests' picture of the round, column by column.
+const breakfast_tune = "0 8 8 2+3+4+5 2+4+5 5 6 1 1 1+7 7 7"
+
+test "a round has a note for each talker in each slot, but only while sound is on" {
+  set_time_limit(2m)
+  tab = open_breakfast()
+  expect heard(() => watch_to_the_end(tab)) == ""
+  tab.click("Sound")
+  tab.click("Replay")
+  expect heard(() => watch_to_the_end(tab)) == breakfast_tune
+}
