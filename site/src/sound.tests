@@ -1,5 +1,5 @@
 import test_tabs { BrowserTab, becomes_true }
-import ./helpers { open_breakfast, open_planned }
+import ./helpers { assign, open_breakfast, open_game, open_planned, two_people }
 
 data FakeSpeaker {}
 
@@ -42,5 +42,35 @@ test "a round has a note for each talker in each slot, but only while sound is o
   expect heard(() => watch_to_the_end(tab)) == ""
   tab.click("Sound")
   tab.click("Replay")
+  expect heard(() => watch_to_the_end(tab)) == breakfast_tune
+}
+
+// Rehearses to the end and replays it, with sound turned off and on again along the way.
+fn rehearse_twice(tab: BrowserTab) {
+  tab.click("Rehearse")
+  watch_until(tab, 5)
+  for _ in 0..2 { tab.click("Sound") }
+  watch_to_the_end(tab)
+  tab.click("Replay")
+  watch_to_the_end(tab)
+  tab.click("Back to planning")
+}
+
+test "Robin's and Nan's rehearsals are silent, and then their round has its notes" {
+  set_time_limit(3m)
+  tab = open_game(two_people)
+  tab.click("Sound")
+  tab.click("I’m Robin")
+  for dice in [[1, 0, 3], [3, 1, 0], [0, 3, 1]] {
+    assign(tab, dice)
+    expect heard(() => rehearse_twice(tab)) == ""
+  }
+
+  tab.click("Lock in and pass it on")
+  tab.click("I’m Nan")
+  assign(tab, [0, 2, 1])
+  expect heard(() => rehearse_twice(tab)) == ""
+  expect tab.attribute("Sound", "aria-pressed") == "true"
+  tab.click("Everyone talk!")
   expect heard(() => watch_to_the_end(tab)) == breakfast_tune
 }
