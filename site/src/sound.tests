@@ -1,5 +1,9 @@
-import test_tabs { BrowserTab, becomes_true }
-import ./helpers { assign, open_breakfast, open_game, open_planned, two_people }
+import json
+import test_tabs { BrowserTab, becomes_true, css }
+import ./helpers { assign, open_breakfast, open_game, open_planned, open_saved, two_people }
+import ./rules/deal { all_plans }
+import ./rules/game { Game, Player, Setup, save_key }
+import ./views/replay { lane }
 
 data FakeSpeaker {}
 
@@ -73,4 +77,74 @@ test "Robin's and Nan's rehearsals are silent, and then their round has its note
   expect tab.attribute("Sound", "aria-pressed") == "true"
   tab.click("Everyone talk!")
   expect heard(() => watch_to_the_end(tab)) == breakfast_tune
+}
+
+// The notes that go with the timeline as it's drawn.
+fn drawn_tune(tab: BrowserTab) -> Text {
+  lanes = List.filled_by(9, gadget => lane(tab, gadget))
+  var chords = List<Text>()
+  for slot in 0..(lanes.map(marks => marks.size).max() else 0) {
+    var talkers = List<Text>()
+    for gadget, marks in lanes {
+      if slot < marks.size and marks[slot] is '#' | 'X' { talkers.push("{gadget}") }
+    }
+
+    if not talkers.is_empty() { chords.push(talkers.join("+")) }
+  }
+
+  chords.join(" ")
+}
+
+test "whoever shares the device, nothing is heard of any turn until all three plans are in" {
+  set_time_limit(3m)
+  (person, computer) = (Player.person, Player.computer(:dozy))
+  players = each(
+    [person, person, computer],
+    [person, computer, person],
+    [computer, person, person],
+    [person, person, person],
+  )
+  tab = open_game(Setup { number: 7, players })
+  tab.click("Sound")
+  for seat, player in players {
+    if player != person { continue }
+    turn = heard(() => {
+      tab.click(css(".go"))
+      assign(tab, all_plans[7 * seat].dice)
+      rehearse_twice(tab)
+      tab.click(css(".go"))
+    })
+
+    expect (seat, turn) == (seat, "")
+  }
+
+  expect heard(() => watch_to_the_end(tab)) == drawn_tune(tab)
+}
+
+test "a lone person's rehearsal has all its notes, in any seat" {
+  set_time_limit(2m)
+  var players = [Player.computer(:dozy); 3]
+  players[each(0..3)] = :person
+  tab = open_game(Setup { number: 7, players })
+  tab.click("Sound")
+  tab.click("Roll the dice")
+  assign(tab, [0, 3, 1])
+  tab.click("Rehearse")
+  expect heard(() => watch_to_the_end(tab)) == drawn_tune(tab)
+}
+
+test "when another tab ends a shared rehearsal, the round and its what-if have their notes" {
+  set_time_limit(2m)
+  var game = Game(two_people)
+  game.seal(0, all_plans[0])
+  tab = open_saved(game)
+  tab.click("Sound")
+  tab.click("I’m Nan")
+  assign(tab, [0, 2, 1])
+  tab.click("Rehearse")
+  game.seal(1, all_plans[0])
+  tab.store(:local, save_key, json.encode(game))
+  expect heard(() => watch_to_the_end(tab)) == drawn_tune(tab)
+  tab.click(css(".what-if.seat-0 button"))
+  expect heard(() => watch_to_the_end(tab)) == drawn_tune(tab)
 }
