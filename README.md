@@ -83,6 +83,8 @@ The page never suggests a plan, and someone who ignores all this needs no more t
 - **A rehearsal** needs your three dice. Each rival gadget without a guess takes its owner's lowest
   free die, from the top card down. It has no what-if and no "Next round", and "Back to planning"
   works at any moment. If six guesses are right, the real round goes just as it was rehearsed.
+- With two or three people, every rehearsal is silent, since no sound may give a plan away before all
+  three are in. The Sound button keeps its setting, and can be changed, but its own note is silent too.
 - Odds and rehearsals depend only on the house, the open dice and messages, your placing and your
   guesses, and never on a real plan. Guessing and rehearsing never change the game.
 - Guesses belong to one turn. They go when you lock in, reload or start a new game, or when the tab
@@ -195,7 +197,7 @@ storage, or from working a computer's plan out again. That's left to the tests o
   attributes and the position of every element that shows, at three stages of a turn in house 7. They
   do so for the second and third person after two ways of playing the last round, and, as each hidden
   plan takes all 24 values, for the third person and for someone who plays alone. They don't compare
-  pixels or sound. Locked plans are in the browser's storage, so someone with the developer tools
+  pixels. Locked plans are in the browser's storage, so someone with the developer tools
   could look. With New game open, only the words are compared, for each of the first person's plans.
 - That the odds match acting every way out, for 210 plans in all three seats. That guesses, odds and a
   rehearsal read the same as each hidden plan takes all 24 values, for the second of two people, and
@@ -208,7 +210,8 @@ storage, or from working a computer's plan out again. That's left to the tests o
 - That the dice are even, and that a sharp rival beats a dozy one, which beats chance.
 - Saving, two tabs, a tab that has fallen behind, dragging, held keys, touch and a phone's screen.
   Guessing is played by touch and by the keyboard alone, at 360 by 640.
-  Tests turn the sound on, but don't listen.
+- That no note is sent to the speaker in any turn of any shared seating, and that rounds, what-ifs and
+  a lone person's rehearsals have the notes that their timelines show. How a note sounds isn't tested.
 
 ## The code
 
@@ -217,7 +220,7 @@ storage, or from working a computer's plan out again. That's left to the tests o
 | rules/ | The game, with no page in it. Start with air.stet, floor_plan.stet and game.stet. For trying a plan, see draft.stet, ways.stet and odds.stet, and then par.stet |
 | session.stet | The game that's being played, and saving it |
 | views/ | The three screens, which are planning, replay and finale, and their parts. A rehearsal is a replay inside planning |
-| sound.stet | A note for each gadget |
+| sound.stet | A note for each gadget, and the hush during a shared rehearsal |
 | secrecy.tests, sight.tests | Tests that the page gives no plan away, by comparing two pages |
 
 It uses Stet's look, icons, dialog and data table, and the dragging helper from extra/sortable. It

@@ -21,6 +21,7 @@ test "the rules explain how to try a plan, and warn that rivals aren't random" {
   tab.click("How to play")
   expect tab.texts(css("dialog b")) == ["Guesses.", "Odds.", "Rehearsals."]
   expect tab.has_text(css("dialog"), "real rivals don’t choose at random")
+  expect tab.has_text(css("dialog"), "When people share the device, rehearsals are silent")
 }
 
 test "the rules say what par is" {

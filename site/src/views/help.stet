@@ -38,7 +38,8 @@ pub view HelpDialog(on.close) {
     <p>
       <b>"Rehearsals."</b>
       " “Rehearse” plays one of those ways, and it doesn’t count. A rival’s gadget with no guess "
-      "takes the lowest die that’s free, from the top card down."
+      "takes the lowest die that’s free, from the top card down. When people share the device, "
+      "rehearsals are silent, so that nobody overhears a plan."
     </p>
     <p>
       "The odds count every way equally, but real rivals don’t choose at random. Neither odds nor "

@@ -8,6 +8,7 @@ import ../rules/seats { Gadget, Seat, gadget_count }
 import ../rules/ways
 import ../rules/words
 import ../session
+import ../sound
 import ./bench { Bench }
 import ./briefing { Briefing }
 import ./die { DieFace }
@@ -53,6 +54,8 @@ pub view Planning(dealt: Deal, round: Round, seat: Seat) {
   }
 
   if @rehearsal is some(aired) {
+    // Those who are looking away could tell the plan from the notes.
+    if words.people(session.setup) > 1 { <sound.Hush/> }
     <Replay aired={aired} is_rehearsal={true} on.back={@rehearsal = none}/>
     return
   }
