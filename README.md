@@ -9,6 +9,7 @@ only been tried in Chromium. It needs Node 22.15 or later to run and to test.
 
     stet run --watch    # serves it at http://127.0.0.1:8080
     stet test           # checks the code and runs its tests
+    stet test --scripts # also kills a browser in the middle of a game
     stet prove          # proves its claims
     stet release        # writes the site to site/dist
 
@@ -41,6 +42,10 @@ The brief left these details open, so they were decided here.
   scores, and someone who plays a number twice knows what's coming.
 - Locked plans survive a reload, although anyone with the browser's developer tools can then read
   them. Dice that aren't locked in don't survive one.
+- A locked plan, a move to the next round or the result, and a new game each outlast a killed browser
+  once they're five seconds old. For that, the game has a backup in the browser's IndexedDB. The page
+  shows no game until it has looked there, so nothing older or freshly dealt can replace it. If the
+  browser refuses the page IndexedDB, the game goes on without a backup, and a kill can undo a minute.
 - A game is under way from the moment that any person locks in a plan until the final result is shown.
   While it is, New game says "This ends your game in house 7, which is at Lunch.", with the real number
   and round, and its button reads "End it and move in". Cancel leaves the game as it was.
@@ -176,7 +181,7 @@ storage, or from working a computer's plan out again. That's left to the tests o
   checks each house and tries again until one passes. Its count of blind spots is proved right.
 - The scores are worked out in the house that has the game's number.
 - A saved game has at most five rounds, uses no die twice and lacks no computer's plan, or else it
-  gives way to a new one.
+  gives way to its backup, or to a new game if there's none.
 
 ## What's only tested
 
@@ -193,6 +198,9 @@ storage, or from working a computer's plan out again. That's left to the tests o
   so that a brick's outline stays inside it is tested by its attributes alone.
 - That saved games keep their scores. A test holds a checksum of one game in every house, and fails
   if they score differently, as a reminder to change `save_key`.
+- That a game outlasts a killed browser. Page tests take the browser's storage back to every earlier
+  moment, after each kind of move. test/killed_browser.mjs kills a real Chromium, and opens the page
+  again with IndexedDB refusing, and then slow. A power cut isn't tested.
 - That whoever is planning is shown nothing of the others' plans. The tests compare the words, the
   attributes and the position of every element that shows, at three stages of a turn in house 7. They
   do so for the second and third person after two ways of playing the last round, and, as each hidden
@@ -218,7 +226,7 @@ storage, or from working a computer's plan out again. That's left to the tests o
 | In site/src | What it has |
 |-|-|
 | rules/ | The game, with no page in it. Start with air.stet, floor_plan.stet and game.stet. For trying a plan, see draft.stet, ways.stet and odds.stet, and then par.stet |
-| session.stet | The game that's being played, and saving it |
+| session.stet | The game that's being played, saving it, and its backup |
 | views/ | The three screens, which are planning, replay and finale, and their parts. A rehearsal is a replay inside planning |
 | sound.stet | A note for each gadget, and the hush during a shared rehearsal |
 | secrecy.tests, sight.tests | Tests that the page gives no plan away, by comparing two pages |

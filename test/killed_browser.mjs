@@ -22,7 +22,8 @@ await once(server.listen(0, "127.0.0.1"), "listening")
 const url = `http://127.0.0.1:${server.address().port}/`
 
 // Opens the page in a browser with this profile, takes the steps, and kills all its processes.
-async function untilKilled(profile, steps) {
+// The fault runs in the page, before its scripts.
+async function untilKilled(profile, steps, fault = () => {}) {
   const flags = ["--headless", "--no-sandbox", "--remote-debugging-pipe", `--user-data-dir=${profile}`]
   const browser = spawn(chromium, flags, { detached: true, stdio: ["ignore", "ignore", "ignore", "pipe", "pipe"] })
   const waiting = new Map()
@@ -69,8 +70,11 @@ async function untilKilled(profile, steps) {
   }
 
   try {
-    const { targetId } = await send("Target.createTarget", { url })
+    const { targetId } = await send("Target.createTarget", { url: "about:blank" })
     sessionId = (await send("Target.attachToTarget", { targetId, flatten: true })).sessionId
+    await send("Page.enable")
+    await send("Page.addScriptToEvaluateOnNewDocument", { source: `(${fault})()` })
+    await send("Page.navigate", { url })
     await page.texts(".scoreboard")
     await steps(page)
   } finally {
@@ -79,7 +83,24 @@ async function untilKilled(profile, steps) {
   }
 }
 
-// What was done five seconds before the kill has to be there afterward, and after a reload too.
+function slowDisk() {
+  const open = indexedDB.open.bind(indexedDB)
+  indexedDB.open = (...values) => {
+    const request = open(...values)
+    request.addEventListener("success", event => {
+      event.stopImmediatePropagation()
+      setTimeout(() => request.dispatchEvent(new Event("success")), 2000)
+    }, { once: true })
+    return request
+  }
+}
+
+function refusedReads() {
+  IDBObjectStore.prototype.get = () => { throw new DOMException("busy", "UnknownError") }
+}
+
+// What was done five seconds before the kill has to be the first thing shown afterward, however slow
+// the disk is, and still be there after a reload. A visit that can't read the disk mustn't spoil it.
 async function outlasts(before, after) {
   const profile = await mkdtemp(join(tmpdir(), "killed-browser-"))
   try {
@@ -87,11 +108,12 @@ async function outlasts(before, after) {
       await before(page)
       await sleep(5000)
     })
+    await untilKilled(profile, () => sleep(1000), refusedReads)
     await untilKilled(profile, async page => {
       await after(page)
       await page.reload()
       await after(page)
-    })
+    }, slowDisk)
   } finally {
     await rm(profile, { recursive: true, force: true, maxRetries: 10 })
   }

@@ -16,6 +16,11 @@ type Sheet = help | new_game
 view Page() {
   var open: Sheet? = none
 
+  if session.is_loading {
+    <p class="loading" role="status">"Looking for your game…"</p>
+    return
+  }
+
   <div class="app dark">
     <header>
       <h1><img src="/icon.svg" alt=""/>"Everyone Talks at Once"</h1>

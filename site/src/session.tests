@@ -1,7 +1,6 @@
 // A killed browser keeps its files, but its texts go back to how they were at some earlier moment.
-import json
 import test_tabs { BrowserTab, css, open_blank_tab, open_tab, wait }
-import ./helpers { assign, open_saved, two_people }
+import ./helpers { assign, open_game, open_saved, solo, two_people }
 import ./rules/game { game_at }
 
 with test_tabs
@@ -55,8 +54,8 @@ fn expect_to_outlast_kills(take first: BrowserTab, moves: [Move]) {
   for made in 0..=moves.size {
     if made > 0 { make(tab, moves[made - 1]) }
     moments.push(texts_of(tab))
-    wait(5s)
     newest = game_in(tab)
+    wait(5s)
     for moment, on_disk in reverse moments {
       tab = kill(tab, on_disk)
       expect (made, moment, game_in(tab)) == (made, moment, newest)
@@ -76,4 +75,68 @@ test "a saved game's last plans, its result and the next game outlast a killed b
   set_time_limit(5m)
   tab = open_saved(game_at(two_people, :movie_night))
   expect_to_outlast_kills(tab, [:lock_in, :lock_in, :move_on, :play_again])
+}
+
+// What the page saved during lunch's playback, before it had a backup.
+const old_lunch =
+  `{"setup":{"number":7,"players":["person",{"computer":"dozy"},{"computer":"sharp"}]},`
+    + `"earlier":[[{"dice":[0,3,1]},{"dice":[0,2,1]},{"dice":[2,3,0]}]],`
+    + `"sealed":[{"dice":[0,3,1]},{"dice":[0,2,1]},{"dice":[2,3,0]}]}`
+
+fn expect_lunch_as_it_was_played(tab: BrowserTab) {
+  expect tab.texts(css("[aria-current=step]")) == ["Lunch"]
+  tab.click("Skip to the end")
+  expect tab.texts(css(".total")) == ["2", "3", "6"]
+}
+
+test "a game from before there were backups carries on, and doesn't come back once it's replaced" {
+  set_time_limit(2m)
+  tab = open_blank_tab()
+  tab.store(:local, "game-2", old_lunch)
+  tab.visit("/")
+  expect_lunch_as_it_was_played(tab)
+  tab.click("New game")
+  tab.type(css("dialog input"), "48")
+  tab.click("End it and move in")
+  tab.reload()
+  tab.click("New game")
+  expect tab.has_text(css("dialog"), "You’re now in 48.")
+}
+
+test "the backup doesn't undo what was played in a tab that still has the older page" {
+  set_time_limit(2m)
+  first = open_game(solo)
+  make(first, :lock_in)
+  first.store(:local, save_key, old_lunch, is_heard: false)
+  first.close()
+  expect_lunch_as_it_was_played(open_tab("/"))
+}
+
+test "tabs that take turns to move all come back to the newest game, and still share it" {
+  set_time_limit(2m)
+  (first, second) = (open_game(solo), open_tab("/"))
+  at_breakfast = texts_of(first)
+  for (tab, move) in [(first, Move.lock_in), (second, Move.move_on), (first, Move.lock_in)] {
+    make(tab, move)
+  }
+
+  wait(5s)
+  first.close()
+  (third, fourth) = (kill(second, at_breakfast), open_tab("/"))
+  for tab in [third, fourth] { expect_lunch_as_it_was_played(tab) }
+  fourth.click("Next round")
+  expect third.texts(css("[aria-current=step]")) == ["Teatime"]
+}
+
+test "a damaged game and a damaged backup are each mended from the other" {
+  set_time_limit(2m)
+  tab = open_game(solo)
+  for move in [Move.lock_in, Move.move_on, Move.lock_in] { make(tab, move) }
+  tab.store_file(backup_key, each("damaged".bytes, [255]))
+  tab.reload()
+  expect_lunch_as_it_was_played(tab)
+  wait(5s)
+  var on_disk = texts_of(tab)
+  on_disk[save_key] = "damaged"
+  expect_lunch_as_it_was_played(kill(tab, on_disk))
 }
