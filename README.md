@@ -65,6 +65,8 @@ The brief left these details open, so they were decided here.
 - A round that's been played never changes its score. If a new version of the page would score saved
   games differently, they give way to a new game. Awards and names aren't saved, so a finished game
   shows them by today's rules.
+- Scrolling never pauses a round, moves it or reveals more of it, and nor a rehearsal or a what-if. On
+  the timeline, a tap or a sideways drag pauses and goes to the slot under the finger.
 - Tabs share one game. In a tab that has fallen behind, any move just shows the newer game, even
   starting another.
 - A dot on one of your dice marks a number that a rival rolled too. Whenever there are any, a line
@@ -217,7 +219,8 @@ storage, or from working a computer's plan out again. That's left to the tests o
   rows at 360, and that "+10" is inside its badge.
 - That the dice are even, and that a sharp rival beats a dozy one, which beats chance.
 - Saving, two tabs, a tab that has fallen behind, dragging, held keys, touch and a phone's screen.
-  Guessing is played by touch and by the keyboard alone, at 360 by 640.
+  Guessing is played by touch and by the keyboard alone, at 360 by 640. Each kind of playback is
+  scrolled, tapped and dragged there too. Touch is Chromium's emulation, and not a real phone.
 - That no note is sent to the speaker in any turn of any shared seating, and that rounds, what-ifs and
   a lone person's rehearsals have the notes that their timelines show. How a note sounds isn't tested.
 

@@ -84,16 +84,18 @@ test "no finger that scrolls changes anything in any playback, wherever it start
     for (across, slant, down) in [
       (0.05, 0.0, -90.0),
       (0.5, 70.0, -90.0),
-      (0.95, -70.0, 90.0),
+      (0.95, 70.0, 90.0),
       (0.8, 8.0, 20.0),
     ] {
       (x, y) = (across * box.width, box.height / 2.0)
+      inward = if box.x + x < 180.0 { 1.0 } else { -1.0 }
       tab.finger_down(part, x, y)
+      has_room = 0.0 < tab.bounding_box(part).y + y + down < 640.0
 
       // A finger wobbles as it lands, and may swing sideways once the page is moving.
       tab.finger_move(part, x + 4.0, y)
-      tab.finger_move(part, x + slant, y + down)
-      tab.finger_move(part, x - 100.0 * (across - 0.5), y)
+      tab.finger_move(part, x + inward * slant, if has_room { y + down } else { y - down })
+      tab.finger_move(part, x + inward * 120.0, y)
       tab.finger_up()
       expect (part, across, tab.screen()) == (part, across, before)
     }
@@ -112,7 +114,7 @@ test "a tap or a sideways drag pauses any playback on the slot that's under the 
         tab.finger_down(track, from.0, from.1)
         if from.0 != x { tab.finger_move(track, x, 100.0) }
         tab.finger_up()
-        expect tab.value("Time slot") == "{slot}" and tab.is_visible("Play")
+        expect (from, tab.value("Time slot")) == (from, "{slot}") and tab.is_visible("Play")
         tab.click("Play")
       }
     }
