@@ -1,4 +1,4 @@
-import test_tabs { css }
+import test_tabs { BrowserTab, css, wait }
 import ../helpers { open_saved, play_whole_game }
 import ../rules/game { with_lowest_dice }
 
@@ -96,4 +96,25 @@ test "the menace is the one that does the harm, and not the one that's cut off" 
     expect tab.texts(css(".awards li"))[1] == "Biggest menace {menace}"
     tab.close()
   }
+}
+
+test "two more clicks where See who won was leave the result, and a later one starts a new game" {
+  set_time_limit(2m)
+  tab = play_whole_game()
+  for pause in [500ms, 1s] {
+    wait(pause)
+    click_again(tab)
+    expect tab.texts(css(".total")) == ["8", "14", "16"]
+    expect tab.has_text(css(".caption"), "house 7 ")
+  }
+
+  wait(1500ms)
+  click_again(tab)
+  expect tab.texts(css(".total")) == ["0", "0", "0"] and tab.is_visible("Roll the dice")
+}
+
+// Clicks wherever the pointer was left.
+fn click_again(tab: BrowserTab) {
+  tab.pointer_down()
+  tab.pointer_up()
 }
