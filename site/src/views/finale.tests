@@ -1,6 +1,8 @@
+import json
 import test_tabs { BrowserTab, css, wait }
-import ../helpers { open_saved, play_whole_game }
-import ../rules/game { with_lowest_dice }
+import ../helpers { open_saved, play_whole_game, solo }
+import ../rules/deal { all_plans }
+import ../rules/game { finished, game_at, save_key, with_lowest_dice }
 
 with test_tabs
 
@@ -117,4 +119,35 @@ test "two more clicks where See who won was leave the result, and a later one st
 fn click_again(tab: BrowserTab) {
   tab.pointer_down()
   tab.pointer_up()
+}
+
+type Arrival = own_click | reload | other_tab | other_result
+
+// Gives a tab in which a final result has only just appeared.
+fn arrive(arrival: Arrival) -> BrowserTab {
+  var last_round = game_at(solo, :movie_night)
+  last_round.seal(0, all_plans[0])
+  tab = open_saved(if arrival is :own_click | :other_tab { last_round } else { finished(solo) })
+  wait(30s)
+  match arrival {
+    :own_click => tab.click("See who won")
+    :reload => tab.reload()
+    :other_tab | :other_result => tab.store(:local, save_key, json.encode(with_lowest_dice(7)))
+  }
+
+  tab
+}
+
+test "however a result appears, only New game can replace it for its first two seconds" {
+  set_time_limit(2m)
+  tab = arrive(each(Arrival.own_click, :reload, :other_tab, :other_result))
+  for _ in 0..19 {
+    expect tab.count(css("main button:enabled")) == 0 and tab.is_enabled("New game")
+    wait(100ms)
+  }
+
+  expect tab.is_disabled("Play again in a new house")
+  wait(100ms)
+  tab.click("Play again in a new house")
+  expect tab.texts(css(".total")) == ["0", "0", "0"]
 }
