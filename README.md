@@ -49,6 +49,8 @@ The brief left these details open, so they were decided here.
 - A game is under way from the moment that any person locks in a plan until the final result is shown.
   While it is, New game says "This ends your game in house 7, which is at Lunch.", with the real number
   and round, and its button reads "End it and move in". Cancel leaves the game as it was.
+- "Play again in a new house" is disabled for the first two seconds that a final result shows, so that
+  a stray click can't wipe it.
 - There are three awards. The star's tally is the points that a gadget delivered, and the most
   patient's is the slots for which it held back. Every gadget with the highest tally shares the award,
   wherever its owner sits, and they're shown in the order of the timeline's lanes. An award isn't given

@@ -57,6 +57,6 @@ view Screen() {
       <Replay key={(session.setup, round, plans)} aired={Broadcast(dealt, plans)}/>
     }
   } else {
-    <Finale/>
+    <Finale key={session.catch_ups}/>
   }
 }

@@ -114,6 +114,7 @@ test "a tab that's still on the last game's result can't wipe out the next game"
   tab = open_saved(finished(solo))
   next = game_at(Setup { ..solo, number: 9 }, :dinner)
   move_on_unheard(tab, next)
+  wait(2s)
   tab.click("Play again in a new house")
   expect tab.stored(:local, save_key) == json.encode(next)
   expect tab.texts(css("[aria-current=step]")) == ["Dinner"]
@@ -135,7 +136,11 @@ fn about_to(move: Move) -> (BrowserTab, Text) {
       tab.click("Skip to the end")
       (tab, "Next round")
     }
-    :play_again => (open_saved(finished(solo)), "Play again in a new house")
+    :play_again => {
+      tab = open_saved(finished(solo))
+      wait(2s)
+      (tab, "Play again in a new house")
+    }
     :move_in => {
       tab = open_game(solo)
       tab.click("New game")

@@ -15,7 +15,16 @@ import ./live_map { Badge }
 import ./scoreboard { Scoreboard }
 
 pub view Finale() {
+  var is_fresh = true
+
   live winners = standings.winners(session.totals)
+
+  // "Play again" can appear just where "See who won" was, and one click too many would wipe all
+  // this.
+  task settle {
+    await sleep(2s)
+    @is_fresh = false
+  }
 
   <Scoreboard/>
   <section class="side-area panel seat-{@winners[0]}">
@@ -41,6 +50,7 @@ pub view Finale() {
     </ul>
     <button
       class="go"
+      disabled={@is_fresh}
       on.click={session.start(Setup { ..session.setup, number: session.random_number() })}
     >
       "Play again in a new house"

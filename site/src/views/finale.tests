@@ -28,6 +28,7 @@ test "a whole game ends with the right winner, scores and awards" {
 
   tab.reload()
   expect tab.is_visible("Theo wins!")
+  wait(2s)
   tab.click("Play again in a new house")
   expect tab.texts(css(".total")) == ["0", "0", "0"] and tab.is_visible("Roll the dice")
 }

@@ -74,6 +74,7 @@ test "each round has its own pars, and the final result has the game's" {
 
   expect totals(tab) == "8 14 16"
   expect pars(tab) == ["Game par 12.3", "Game par 16.5", "Game par 21.4"]
+  wait(2s)
   tab.click("Play again in a new house")
   expect pars(tab) == []
 }
