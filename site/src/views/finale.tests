@@ -1,8 +1,8 @@
 import json
 import test_tabs { BrowserTab, css, wait }
 import ../helpers { open_saved, play_whole_game, solo }
-import ../rules/deal { all_plans }
-import ../rules/game { finished, game_at, save_key, with_lowest_dice }
+import ../rules/deal { Plan, all_plans }
+import ../rules/game { Game, finished, game_at, save_key, with_lowest_dice }
 
 with test_tabs
 
@@ -151,4 +151,39 @@ test "however a result appears, only New game can replace it for its first two s
   wait(100ms)
   tab.click("Play again in a new house")
   expect tab.texts(css(".total")) == ["0", "0", "0"]
+}
+
+// The person puts their three lowest dice on in every round, from the top down.
+fn alone_with_lowest_dice() -> Game {
+  var game = Game(solo)
+  for _ in 0..5 {
+    game.seal(0, Plan { dice: [0, 1, 2] })
+    game.advance()
+  }
+
+  game
+}
+
+// Every cell is inside the table's panel and holds all its words, and nothing scrolls sideways.
+fn expect_table_to_fit(tab: BrowserTab, width: Int) {
+  tab.resize(width, 1180)
+  panel = tab.bounding_box(css(".wide-area"))
+  cells = tab.bounding_boxes(css("tbody td"))
+  outside = cells.count(cell => cell.x < panel.x or cell.x + cell.width > panel.x + panel.width)
+  expect (width, cells.size, outside) == (width, 25, 0) and panel.x + panel.width <= F64(width)
+  expect (width, tab.overflows_horizontally(css("html, .wide-area, .wide-area *")))
+    == (width, false)
+}
+
+test "on a tablet, the final table shows a long name and all three scores" {
+  set_time_limit(2m)
+  tab = open_saved(alone_with_lowest_dice())
+  for width in [820, 360, 768, 900, 1024, 1280] {
+    expect_table_to_fit(tab, width)
+    expect tab.texts(css("td[class*='seat-']")).join(" ") == "1 0 6 0 1 7 0 5 3 5 7 10 4 6 0"
+    expect tab.has_text(
+      css("tbody tr:first-child"),
+      "The toaster, the baby monitor, the alarm clock and the scale ruined the map update",
+    )
+  }
 }
