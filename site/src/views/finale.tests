@@ -3,6 +3,7 @@ import test_tabs { BrowserTab, css, wait }
 import ../helpers { open_saved, play_whole_game, solo }
 import ../rules/deal { Plan, all_plans }
 import ../rules/game { Game, finished, game_at, save_key, with_lowest_dice }
+import ../rules/house
 
 with test_tabs
 
@@ -186,4 +187,16 @@ test "on a tablet, the final table shows a long name and all three scores" {
       "The toaster, the baby monitor, the alarm clock and the scale ruined the map update",
     )
   }
+}
+
+fn longest_name(game: Game) -> Int {
+  history = standings.history(house.generate(game.setup.number), game)
+  history.map(aired => story.headline(aired).size).max() else 0
+}
+
+test "the final table fits at any width, even with the longest name from 200 houses" {
+  set_time_limit(3m)
+  games = List.filled_by(200, i => with_lowest_dice(i + 1))
+  tab = open_saved(games.max_by(game => longest_name(game)) else panic("there are games"))
+  for width in 360..=1280 by 10 { expect_table_to_fit(tab, width) }
 }
