@@ -219,6 +219,8 @@ storage, or from working a computer's plan out again. That's left to the tests o
   playback, a what-if and a reload, and shows them for a game that was saved before there were any.
 - That nothing on the scoreboard overlaps at four widths from 360 to 1280, that the header takes two
   rows at 360, and that "+10" is inside its badge.
+- That the final table shows each round's whole name and its scores with nothing to scroll sideways, at
+  every tenth width from 360 to 1280, and that "Play again in a new house" waits its two seconds.
 - That the dice are even, and that a sharp rival beats a dozy one, which beats chance.
 - Saving, two tabs, a tab that has fallen behind, dragging, held keys, touch and a phone's screen.
   Guessing is played by touch and by the keyboard alone, at 360 by 640. Each kind of playback is

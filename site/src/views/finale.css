@@ -9,3 +9,4 @@
 
 .wide-area { --background: var(--panel); --card: var(--panel); --muted: var(--raised); --border: var(--raised); --row-background: var(--panel) }
 .wide-area :global(td[class*="seat-"]) { color: var(--seat); font-weight: 700 }
+.wide-area :global(td.headline) { white-space: normal }

@@ -99,7 +99,7 @@ view RoundTable() {
 
   live columns = [
     data_table.column("round", "Round", sortable: false),
-    data_table.column("headline", "What happened", sortable: false),
+    data_table.column("headline", "What happened", sortable: false, cell_class: "headline"),
     data_table.column(
       "first",
       words.player(session.setup, 0),
