@@ -67,8 +67,8 @@ The brief left these details open, so they were decided here.
 - A round that's been played never changes its score. If a new version of the page would score saved
   games differently, they give way to a new game. Awards and names aren't saved, so a finished game
   shows them by today's rules.
-- Scrolling never pauses a round, moves it or reveals more of it, and nor a rehearsal or a what-if. On
-  the timeline, a tap or a sideways drag pauses and goes to the slot under the finger.
+- Scrolling never pauses a round, a rehearsal or a what-if, moves it or reveals more of it. On the
+  timeline, a tap or a sideways drag pauses and goes to the slot under the finger.
 - Tabs share one game. In a tab that has fallen behind, any move just shows the newer game, even
   starting another.
 - A dot on one of your dice marks a number that a rival rolled too. Whenever there are any, a line

@@ -1,7 +1,7 @@
 .app { max-width: 1400px; min-height: 100dvh; margin: auto; padding: 0 20px 8px; overflow-x: clip; background: var(--night) }
 
 /* The wait is usually too short to be worth a flash of words. */
-.loading { margin-top: 40dvh; color: var(--faint); text-align: center; animation: pop 0.3s 0.5s backwards }
+.loading { margin: 0; padding-top: 40dvh; color: var(--faint); text-align: center; animation: pop 0.3s 0.5s backwards }
 
 header { display: flex; flex-wrap: wrap; align-items: center; gap: 6px 24px; padding: 8px 0 }
 h1 { display: flex; align-items: center; gap: 6px; margin: 0; font-size: 19px; font-weight: 800 }

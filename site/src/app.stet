@@ -17,7 +17,7 @@ view Page() {
   var open: Sheet? = none
 
   if session.is_loading {
-    <p class="loading" role="status">"Looking for your game…"</p>
+    <div class="app dark"><p class="loading" role="status">"Looking for your game…"</p></div>
     return
   }
 
