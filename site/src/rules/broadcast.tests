@@ -1,6 +1,7 @@
 import ./air { Sender, acted_out }
 import ./deal { Plan, Round }
 import ./devices { Device }
+import ./game { lowest_dice }
 import ./house { HouseNumber, built_by_hand }
 
 // A breakfast with chosen waits. Its first test shows how it goes.
@@ -12,12 +13,6 @@ pub fn example() -> Broadcast {
 
   in_order = Plan { dice: [0, 1, 2] }
   Broadcast(dealt, [in_order, in_order, in_order])
-}
-
-// A round in which everyone puts their three lowest dice on, from the top down.
-pub fn lowest_dice_in(number: HouseNumber, round: Round) -> Broadcast {
-  in_order = Plan { dice: [0, 1, 2] }
-  Broadcast(Deal(house.generate(number), round), [in_order, in_order, in_order])
 }
 
 fn lane(aired: Broadcast, gadget: Gadget) -> Text {
@@ -84,7 +79,7 @@ test "every point is scored or lost in just one crash" (
 }
 
 fn ruined_on_movie_night(number: HouseNumber, senders: [Device]) -> List<Int> {
-  aired = lowest_dice_in(number, :movie_night)
+  aired = Broadcast(Deal(house.generate(number), :movie_night), [lowest_dice; 3])
   senders.map(device => aired.points_ruined_by(aired.dealt.house.find(device)))
 }
 

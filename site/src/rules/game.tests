@@ -1,9 +1,6 @@
 import random
 import ./deal { all_plans }
 
-const solo = Setup { number: 7, players: [:person, :computer(:sharp), :computer(:dozy)] }
-const two_people = Setup { number: 7, players: [:person, :computer(:dozy), :person] }
-
 // A game that has got as far as this round, in which nobody has had their turn yet.
 pub fn game_at(setup: Setup, round: Round) -> Game {
   var game = Game(setup)
@@ -22,11 +19,20 @@ pub fn finished(setup: Setup) -> Game {
   game
 }
 
-// Three people play this many rounds, and each puts their three lowest dice on, from the top down.
-pub fn with_lowest_dice(number: HouseNumber, rounds: Int = 5) -> Game {
-  var game = Game(Setup { number, players: [:person, :person, :person] })
-  for _ in 0..rounds {
-    for seat in 0..3 { game.seal(seat, Plan { dice: [0, 1, 2] }) }
+// A player's three lowest dice, rising from the top card.
+pub const lowest_dice = Plan { dice: [0, 1, 2] }
+
+// The people play their lowest dice in every round. The game is left at the result, or else with
+// the plans for the round that's `playing` just revealed.
+pub fn with_lowest_dice(
+  number: HouseNumber,
+  playing: Round? = none,
+  players: [Player; 3] = [:person, :person, :person],
+) -> Game {
+  var game = Game(Setup { number, players })
+  for round in Round.all {
+    while game.turn() is some(seat) { game.seal(seat, lowest_dice) }
+    if playing == round { break }
     game.advance()
   }
 
@@ -42,8 +48,11 @@ pub fn with_other_secrets(take game: Game, shift: Int) -> Game {
   game
 }
 
+const sharp_then_dozy = Setup { number: 7, players: [:person, :computer(:sharp), :computer(:dozy)] }
+const computer_in_the_middle = Setup { number: 7, players: [:person, :computer(:dozy), :person] }
+
 test "the computers play the same dice whatever the person does" {
-  start = Game(solo)
+  start = Game(sharp_then_dozy)
   for plan in all_plans {
     var game = copy start
     game.seal(0, plan)
@@ -53,7 +62,7 @@ test "the computers play the same dice whatever the person does" {
 }
 
 test "nothing is revealed until the last person has planned" {
-  var game = Game(two_people)
+  var game = Game(computer_in_the_middle)
   game.seal(0, all_plans[3])
   expect game.revealed() is none and game.turn() == 2
   game.seal(2, all_plans[5])
@@ -61,17 +70,17 @@ test "nothing is revealed until the last person has planned" {
 }
 
 test "a plan that's out of turn, or a second one, is ignored" {
-  var game = Game(two_people)
+  var game = Game(computer_in_the_middle)
   game.seal(2, all_plans[1])
   game.advance()
-  expect game == Game(two_people)
+  expect game == Game(computer_in_the_middle)
   game.seal(0, all_plans[3])
   game.seal(0, all_plans[4])
   expect game.sealed[0] == all_plans[3]
 }
 
 test "a game ends after five rounds, and reads back from JSON at every stage" {
-  var game = Game(solo)
+  var game = Game(sharp_then_dozy)
   for round in Round.all {
     expect game.round() == round and game.turn() == 0
     expect json.try_decode<Game>(json.encode(game)) == game

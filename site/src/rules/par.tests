@@ -1,9 +1,9 @@
 import random
 import ./deal { Die, Round, all_plans }
-import ./game { Setup, with_lowest_dice }
+import ./game { Setup, game_at, lowest_dice, with_lowest_dice }
 import ./odds { by_acting_out }
 
-const lowest = Plan { dice: [0, 1, 2] }
+fn three_people_in(number: Int) -> Setup { Setup { number, players: [:person, :person, :person] } }
 
 test "breakfast in house 7 has 1044, 1040 and 2668 points over its ways" {
   home = house.generate(7)
@@ -18,20 +18,20 @@ test "breakfast in house 7 has 1044, 1040 and 2668 points over its ways" {
 
 test "the pars wait for the last plan, and one of exactly 2.25 rounds up" {
   home = house.generate(48)
-  var game = with_lowest_dice(48, rounds: 3)
+  var game = game_at(three_people_in(48), :dinner)
   for seat in 0..3 {
     expect shown(home, game) is none
-    game.seal(seat, lowest)
+    game.seal(seat, lowest_dice)
   }
 
-  expect 4 * points(Deal(home, :dinner), 0, lowest) == 9 * 576
+  expect 4 * points(Deal(home, :dinner), 0, lowest_dice) == 9 * 576
   expect shown(home, game) == [23, 40, 20]
 }
 
 // Robin's five rounded pars would add up to 16.8.
 test "a game's par is rounded once" {
   home = house.generate(48)
-  expect Round.all.sum(round => points(Deal(home, round), 0, lowest)) == 9572
+  expect Round.all.sum(round => points(Deal(home, round), 0, lowest_dice)) == 9572
   expect shown(home, with_lowest_dice(48)) == [166, 114, 138]
 }
 
@@ -40,7 +40,7 @@ test "every par of a whole game is what acting out all the ways gives" {
   var rng = random.new(20)
   for number in [1, 4242, 9999] {
     home = house.generate(number)
-    var game = with_lowest_dice(number, rounds: 0), sums = [0, 0, 0]
+    var game = Game(three_people_in(number)), sums = [0, 0, 0]
     for round in Round.all {
       var tenths = List<Int>()
       for seat in 0..3 {

@@ -1,8 +1,6 @@
 import test_tabs { BrowserTab, css }
 import ../helpers { open_breakfast, open_saved }
-import ../rules/deal { Plan }
 import ../rules/game { with_lowest_dice }
-import ../rules/house { HouseNumber }
 
 with test_tabs
 
@@ -33,17 +31,9 @@ test "at the end, the worst crash is the headline, and a click goes back to any 
   expect tab.value("Time slot") == "19"
 }
 
-// Watches movie night to its end, with everyone's lowest dice.
-fn watch_movie_night(number: HouseNumber) -> BrowserTab {
-  var game = with_lowest_dice(number, rounds: 4)
-  for seat in 0..3 { game.seal(seat, Plan { dice: [0, 1, 2] }) }
-  tab = open_saved(game)
-  tab.click("Skip to the end")
-  tab
-}
-
 test "the TV that cuts in ruins its own movie, with the same explanation and cost" {
-  tab = watch_movie_night(10)
+  tab = open_saved(with_lowest_dice(10, playing: :movie_night))
+  tab.click("Skip to the end")
   expect tab.texts(css(".commentary .title"))[0] == "The TV ruined its own movie"
   expect tab.texts(css(".commentary small"))[0]
     == "Theo’s TV couldn’t hear Robin’s toaster through the brick, and cut in at slot 3."
@@ -51,7 +41,8 @@ test "the TV that cuts in ruins its own movie, with the same explanation and cos
 }
 
 test "a lost movie names the round before a costlier crash, which keeps its title" {
-  tab = watch_movie_night(8)
+  tab = open_saved(with_lowest_dice(8, playing: :movie_night))
+  tab.click("Skip to the end")
   expect tab.texts(css("h2[role=status]")) == ["The TV ruined its own movie."]
   expect tab.texts(css(".commentary .title"))[2..]
     == ["The TV ruined its own movie", "The vacuum ruined the map update"]
@@ -59,7 +50,8 @@ test "a lost movie names the round before a costlier crash, which keeps its titl
 }
 
 test "the TV ruins its own movie even with another, and over a message that was already lost" {
-  tab = watch_movie_night(48)
+  tab = open_saved(with_lowest_dice(48, playing: :movie_night))
+  tab.click("Skip to the end")
   expect tab.texts(css(".commentary .title"))[..2]
     == ["The vacuum ruined the bagel firmware", "The TV ruined its own movie"]
   expect tab.texts(css(".commentary small"))[1]
@@ -77,7 +69,8 @@ test "movie night has the same name in the replay and in the final table" {
     (8, "23 7 17", "The TV ruined its own movie"),
     (48, "20 16 16", "The TV ruined its own movie"),
   ] {
-    tab = watch_movie_night(number)
+    tab = open_saved(with_lowest_dice(number, playing: :movie_night))
+    tab.click("Skip to the end")
     expect tab.texts(css("h2[role=status]")) == ["{name}."]
     tab.click("See who won")
     expect tab.has_text(css("tbody tr:last-child"), name)

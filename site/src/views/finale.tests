@@ -154,17 +154,6 @@ test "however a result appears, only New game can replace it for its first two s
   expect tab.texts(css(".total")) == ["0", "0", "0"]
 }
 
-// The person puts their three lowest dice on in every round, from the top down.
-fn alone_with_lowest_dice() -> Game {
-  var game = Game(solo)
-  for _ in 0..5 {
-    game.seal(0, Plan { dice: [0, 1, 2] })
-    game.advance()
-  }
-
-  game
-}
-
 // Every cell is inside the table's panel and holds all its words, and nothing scrolls sideways.
 fn expect_table_to_fit(tab: BrowserTab, width: Int) {
   tab.resize(width, 1180)
@@ -178,7 +167,7 @@ fn expect_table_to_fit(tab: BrowserTab, width: Int) {
 
 test "on a tablet, the final table shows a long name and all three scores" {
   set_time_limit(2m)
-  tab = open_saved(alone_with_lowest_dice())
+  tab = open_saved(with_lowest_dice(7, players: solo.players))
   for width in [820, 360, 768, 900, 1024, 1280] {
     expect_table_to_fit(tab, width)
     expect tab.texts(css("td[class*='seat-']")).join(" ") == "1 0 6 0 1 7 0 5 3 5 7 10 4 6 0"

@@ -2,9 +2,10 @@
 import test_tabs { BrowserTab, css, open_blank_tab, wait }
 import ../helpers {
   assign, figures, guess, half_guessed, open_breakfast, open_game, open_planned, open_saved, solo,
+  three_people,
 }
 import ../rules/deal { Plan, Round }
-import ../rules/game { with_lowest_dice }
+import ../rules/game { Setup, with_lowest_dice }
 
 with test_tabs
 
@@ -96,7 +97,7 @@ test "a game that was finished and saved before there were pars has them" {
 
 test "three people see no par until the last of them has locked in" {
   set_time_limit(2m)
-  tab = open_saved(with_lowest_dice(48, rounds: 0))
+  tab = open_game(Setup { ..three_people, number: 48 })
   for name in ["Robin", "Nan", "Theo"] {
     expect pars(tab) == []
     tab.click("I’m {name}")
@@ -111,15 +112,9 @@ test "three people see no par until the last of them has locked in" {
   expect pars(tab) == []
 }
 
-// Three people put their lowest dice on in every round, and this one is about to play.
-fn open_playing(number: Int, round: Round) -> BrowserTab {
-  var game = with_lowest_dice(number, rounds: Int(round))
-  for seat in 0..3 { game.seal(seat, Plan { dice: [0, 1, 2] }) }
-  open_saved(game)
-}
-
 test "a par of 2.25 shows as 2.3, and a whole one keeps its decimal" {
-  expect pars(open_playing(48, :dinner)) == ["Par 2.3", "Par 4.0", "Par 2.0"]
+  expect pars(open_saved(with_lowest_dice(48, playing: :dinner)))
+    == ["Par 2.3", "Par 4.0", "Par 2.0"]
 }
 
 test "a game's par isn't the sum of the five rounded ones" {
@@ -168,7 +163,7 @@ test "the scoreboard can be read at any width, while a round plays and at the fi
 
 test "the longest name fits with a gain and a score of two digits" {
   set_time_limit(2m)
-  tab = open_playing(12, :movie_night)
+  tab = open_saved(with_lowest_dice(12, playing: :movie_night))
   tab.click("Skip to the end")
   expect tab.texts(css(".seat-0 .gain")) == ["+12"]
   expect_readable(tab)
