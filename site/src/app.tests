@@ -1,6 +1,6 @@
 import json
 import test_tabs { BrowserTab, css, open_blank_tab, open_tab, wait }
-import ./helpers { assign, open_breakfast, open_game, open_saved, solo }
+import ./helpers { assign, open_breakfast, open_game, open_on_a_phone, open_saved, solo, waits }
 import ./rules/deal { all_plans }
 import ./rules/game { Game, Setup, finished, game_at, save_key }
 
@@ -13,7 +13,7 @@ test "the rules open and close without disturbing a half-made plan" {
   tab.click("How to play")
   expect tab.is_visible("Ties collide")
   tab.click("Got it")
-  expect not tab.is_visible("Ties collide") and tab.texts(css(".socket text")) == ["9"]
+  expect not tab.is_visible("Ties collide") and waits(tab) == ["9"]
 }
 
 test "the rules explain how to try a plan, and warn that rivals aren't random" {
@@ -266,13 +266,8 @@ test "the header takes two rows on a phone" {
     (game_at(solo, :movie_night), true),
     (finished(solo), true),
   ] {
-    tab = open_blank_tab()
-
     // A touch screen has larger buttons.
-    if has_touch { tab.add_touch_screen() }
-    tab.resize(360, 640)
-    tab.store(:local, save_key, json.encode(game))
-    tab.visit("/")
+    tab = open_on_a_phone(game, has_touch: has_touch)
     title = tab.bounding_box(css("h1"))
     tools = tab.bounding_box(css(".tools"))
     rounds = tab.bounding_box(css(".rounds"))

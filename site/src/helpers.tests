@@ -1,5 +1,5 @@
 import json
-import test_tabs { BrowserTab, css, open_blank_tab }
+import test_tabs { BrowserTab, css, open_blank_tab, wait }
 import ./rules/game { Game, Setup, save_key }
 
 pub const solo = Setup { number: 7, players: [:person, :computer(:dozy), :computer(:sharp)] }
@@ -8,10 +8,28 @@ pub const three_people = Setup { number: 7, players: [:person, :person, :person]
 
 pub fn open_game(setup: Setup) -> BrowserTab { open_saved(Game(setup)) }
 
-pub fn open_saved(game: Game) -> BrowserTab {
+pub fn open_saved(game: Game) -> BrowserTab { visit_with(open_blank_tab(), game) }
+
+// The screen is 360 by 640.
+pub fn open_on_a_phone(game: Game, has_touch: Bool = true) -> BrowserTab {
   tab = open_blank_tab()
+  if has_touch { tab.add_touch_screen() }
+  tab.resize(360, 640)
+  visit_with(tab, game)
+}
+
+fn visit_with(tab: BrowserTab, game: Game) -> BrowserTab {
   tab.store(:local, save_key, json.encode(game))
   tab.visit("/")
+  tab
+}
+
+// At breakfast in house 7, you have the laptop, the car and the toaster, and roll 3, 7, 7 and 9.
+// This waits for the dice to stop tumbling.
+pub fn open_rolled() -> BrowserTab {
+  tab = open_game(solo)
+  tab.click("Roll the dice")
+  wait(1s)
   tab
 }
 
@@ -21,6 +39,18 @@ pub fn assign(tab: BrowserTab, dice: [Int]) {
     tab.click(css("#die-{die}"))
     tab.click(css("#card-{place}"))
   }
+}
+
+// The numbers that are on your gadgets, from the top down.
+pub fn waits(tab: BrowserTab) -> List<Text> { tab.texts(css(".socket text")) }
+
+// At breakfast in house 7, the laptop has 3, the car 9 and the toaster 7. Nan has rolled 7, 7, 8
+// and 12, and Theo 6, 6, 10 and 12.
+pub fn open_planned() -> BrowserTab {
+  tab = open_game(solo)
+  tab.click("Roll the dice")
+  assign(tab, [0, 3, 1])
+  tab
 }
 
 // Plays the first round of the solo game, in which the laptop waits 3, the toaster 7 and the car 9.
@@ -36,9 +66,7 @@ pub fn assign(tab: BrowserTab, dice: [Int]) {
 //     thermostat    .......--.---.-...X##
 //     washer        ...-...##
 pub fn open_breakfast() -> BrowserTab {
-  tab = open_game(solo)
-  tab.click("Roll the dice")
-  assign(tab, [0, 3, 1])
+  tab = open_planned()
   tab.click("Everyone talk!")
   tab
 }
@@ -73,12 +101,10 @@ pub fn guesses(tab: BrowserTab) -> Text {
     .join(" ")
 }
 
-// At breakfast in house 7, the laptop has 3, the car 9 and the toaster 7. Nan has rolled 7, 7, 8
-// and 12, and Theo 6, 6, 10 and 12.
-pub fn open_planned() -> BrowserTab {
-  tab = open_game(solo)
-  tab.click("Roll the dice")
-  assign(tab, [0, 3, 1])
+// `open_planned`, with 12 guessed for Nan's scale, 8 for her baby monitor and 10 for Theo's washer.
+pub fn open_half_guessed() -> BrowserTab {
+  tab = open_planned()
+  for (gadget, die) in [(5, 3), (3, 2), (8, 2)] { guess(tab, gadget, die) }
   tab
 }
 
@@ -93,7 +119,7 @@ pub const unguessed: List<Text> = [
   "Expect 1.8 points, over 576 ways",
 ]
 
-// The same once Nan's scale has 12, her baby monitor 8 and Theo's washer 10.
+// The figures for `open_half_guessed`.
 pub const half_guessed: List<Text> = [
   "Gets through 100%",
   "Gets through 33% Danger: Nan’s alarm clock",

@@ -20,7 +20,7 @@ test "there are no odds until your three dice are placed, whatever is guessed" {
   expect work_out(dealt, drafted(0, [0, 3, none, 0, 1, 2, 0, 1, 2])) is none
 }
 
-test "the ways are counted as the ticket has them, in houses 7, 56 and 115" {
+test "the ways are counted exactly, at breakfast in houses 7, 56 and 115" {
   expect at_breakfast(7, 0, [0, 3, 1]).chances == [
     Chance { through: 576, dangers: [] },
     Chance { through: 28, dangers: [4] },
@@ -61,7 +61,7 @@ fn filled_in(dice: [Die?]) -> List<List<Int>> {
   })
 }
 
-// Works the odds out from the ticket's words, by acting out each way a slot at a time.
+// Works the odds out from the rules in README.md, by acting out each way a slot at a time.
 pub fn by_acting_out(dealt: Deal, seat: Int, dice: [Die?]) -> Odds {
   var count = 0, points = 0, through = [0, 0, 0], shared = [[0; 9]; 3]
   for robins in filled_in(dice[..3]) {

@@ -1,21 +1,11 @@
 import test_tabs { BrowserTab, css, wait }
-import ../helpers { assign, open_game, solo }
+import ../helpers { assign, open_game, open_rolled, solo, waits }
 import ../rules/game { Setup }
 
 with test_tabs
 
-// The dice are 3, 7, 7 and 9, and they take a moment to stop tumbling.
-fn rolled() -> BrowserTab {
-  tab = open_game(solo)
-  tab.click("Roll the dice")
-  wait(1s)
-  tab
-}
-
-fn waits(tab: BrowserTab) -> List<Text> { tab.texts(css(".socket text")) }
-
 test "dice can be dragged to a card, to the house, and from one card to another" {
-  tab = rolled()
+  tab = open_rolled()
   tab.drag("Die showing 9", css("#card-0"))
   tab.drag("Die showing 3", "Your toaster")
   expect waits(tab) == ["9", "3"]
@@ -24,7 +14,7 @@ test "dice can be dragged to a card, to the house, and from one card to another"
 }
 
 test "a die that's dropped anywhere else goes back" {
-  tab = rolled()
+  tab = open_rolled()
   tab.click(css("#card-1"))
   tab.drag("Die showing 9", "Theo’s TV")
   expect waits(tab).is_empty() and tab.count(css(".carried")) == 0
@@ -32,7 +22,7 @@ test "a die that's dropped anywhere else goes back" {
 }
 
 test "a finger can drag a die, and an interrupted drag places nothing" {
-  tab = rolled()
+  tab = open_rolled()
   for is_interrupted in [true, false] {
     tab.finger_down("Die showing 3", 30.0, 30.0)
     tab.finger_move(css("#card-1"), 100.0, 20.0)
@@ -44,7 +34,7 @@ test "a finger can drag a die, and an interrupted drag places nothing" {
 }
 
 test "you're warned of a number that a rival has too, or that you've used twice" {
-  tab = rolled()
+  tab = open_rolled()
   expect tab.count(css(".ties i")) == 2 and tab.count(css("#die-1 .ties .seat-1")) == 1
   tab.click(css("#die-1"))
   expect tab.texts(css(".prompt"))
@@ -57,7 +47,7 @@ test "you're warned of a number that a rival has too, or that you've used twice"
 }
 
 test "a die that's lifted off its card and put back stays there" {
-  tab = rolled()
+  tab = open_rolled()
   assign(tab, [0, 3, 1])
   wait(1s)
   tab.hover(css("#card-0 .die"))
@@ -112,7 +102,7 @@ test "a drag moves a die to the gadget that it's dropped on, and does nothing el
 }
 
 test "after a drag, a click, a tap or a key still takes a die back" {
-  tab = rolled()
+  tab = open_rolled()
   for way in ["card", "die", "tap", "key"] {
     carry(tab, "#die-3", "#card-1", false)
     expect waits(tab) == ["9"]

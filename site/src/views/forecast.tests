@@ -1,6 +1,7 @@
-import json
 import test_tabs { BrowserTab, css, open_blank_tab, wait }
-import ../helpers { assign, figures, guess, half_guessed, open_game, open_planned, solo, unguessed }
+import ../helpers {
+  assign, figures, guess, half_guessed, open_game, open_on_a_phone, open_planned, solo, unguessed,
+}
 import ../rules/game { Game, Setup, save_key }
 
 with test_tabs
@@ -82,8 +83,8 @@ test "halves round up, and a message that can be lost isn't given 100%" {
   ]
 }
 
-// Case 2 of the ticket: each die and then its gadget, with a first guess for the scale that's
-// changed.
+// These lead to `half_guessed`. Each die comes before its gadget, and the first guess for the scale
+// is changed.
 const moves: List<Text> = [
   "#die-0", "#card-0", "#die-3", "#card-1", "#die-1", "#card-2",
   "#rival-die-1-0", "#rival-card-5", "#rival-die-1-3", "#rival-card-5",
@@ -96,20 +97,11 @@ fn is_on_screen(tab: BrowserTab, selector: Str) -> Bool {
   })
 }
 
-fn rolled_on_phone(game: Game) -> BrowserTab {
-  tab = open_blank_tab()
-  tab.add_touch_screen()
-  tab.resize(360, 640)
-  tab.store(:local, save_key, json.encode(game))
-  tab.visit("/")
-  tab.tap(css(".go"))
-  wait(1s)
-  tab
-}
-
 test "on a phone the rivals' numbers are by your dice, and the expected points stay in view" {
   set_time_limit(2m)
-  tab = rolled_on_phone(Game(solo))
+  tab = open_on_a_phone(Game(solo))
+  tab.tap("Roll the dice")
+  wait(1s)
   expect tab.texts(css(".rival-rolls span")) == ["Nan 7 7 8 12", "Theo 6 6 10 12"]
   expect is_on_screen(tab, ".rolled, .rival-rolls span")
   for i, target in moves {

@@ -1,8 +1,8 @@
 // The pars on the scoreboard.
 import test_tabs { BrowserTab, css, open_blank_tab, wait }
 import ../helpers {
-  assign, figures, guess, half_guessed, open_breakfast, open_game, open_planned, open_saved, solo,
-  three_people,
+  assign, figures, guess, half_guessed, open_breakfast, open_game, open_half_guessed, open_planned,
+  open_saved, solo, three_people,
 }
 import ../rules/deal { Plan, Round }
 import ../rules/game { Setup, with_lowest_dice }
@@ -41,8 +41,7 @@ test "the pars stay through playback, a what-if and a reload, and go with the ro
 }
 
 test "guesses make no difference to a par, and a rehearsal has none" {
-  tab = open_planned()
-  for (gadget, die) in [(5, 3), (3, 2), (8, 2)] { guess(tab, gadget, die) }
+  tab = open_half_guessed()
   expect figures(tab) == half_guessed and pars(tab) == []
   tab.click("Rehearse")
   expect totals(tab) == "0 0 0" and pars(tab) == []

@@ -1,19 +1,10 @@
 import test_tabs { BrowserTab, css, open_tab }
-import ../helpers { assign, guesses, open_game, solo, two_people }
+import ../helpers { assign, guesses, open_game, open_rolled, solo, two_people, waits }
 
 with test_tabs
 
-// At breakfast in house 7, you have the laptop, the car and the toaster, and roll 3, 7, 7 and 9.
-fn rolled() -> BrowserTab {
-  tab = open_game(solo)
-  tab.click("Roll the dice")
-  tab
-}
-
-fn waits(tab: BrowserTab) -> List<Text> { tab.texts(css(".socket text")) }
-
 test "the cards show your dice, your messages and your blind spots" {
-  tab = rolled()
+  tab = open_rolled()
   expect tab.texts(css(".rolled")) == ["3", "7", "7", "9"]
   expect tab.texts(css(".gadget-card .topic"))
     == ["Laptop sends the sick note", "Car sends the map update", "Toaster sends the crumb report"]
@@ -34,7 +25,7 @@ test "pointing at a gadget shows who it can and can't hear" {
 }
 
 test "you can't go on until every gadget has a die" {
-  tab = rolled()
+  tab = open_rolled()
   assign(tab, [3, 0])
   expect waits(tab) == ["9", "3"] and tab.is_disabled("Everyone talk!")
   tab.click("Your toaster")
@@ -121,7 +112,7 @@ test "once both people have planned, each one's dice are played" {
 }
 
 test "a die stays on a gadget in the house when Enter is held down" {
-  tab = rolled()
+  tab = open_rolled()
   tab.click("Die showing 9")
   tab.focus("Your car")
   tab.key_down("enter")
@@ -155,7 +146,7 @@ test "a key that's held down counts once, on every kind of control that makes a 
 
 test "a key that's held down counts once when guessing too" {
   set_time_limit(2m)
-  tab = rolled()
+  tab = open_rolled()
   for gadget in ["#rival-card-5", "#gadget-5"] {
     for key in ["enter", "space"] {
       for target in ["#rival-die-1-3", gadget] {

@@ -1,8 +1,8 @@
 import json
 import test_tabs { BrowserTab, becomes_true, css }
 import ../helpers {
-  assign, figures, guess, guesses, half_guessed, open_game, open_planned, open_saved, solo,
-  unguessed,
+  assign, figures, guess, guesses, half_guessed, open_game, open_half_guessed, open_planned,
+  open_saved, solo, unguessed, waits,
 }
 import ../rules/deal { Plan }
 import ../rules/game { Game, game_at, save_key }
@@ -11,12 +11,6 @@ import ./replay { lane }
 with test_tabs
 
 const banner = "Rehearsal (this one doesn’t count)"
-
-fn open_half_guessed() -> BrowserTab {
-  tab = open_planned()
-  for (gadget, die) in [(5, 3), (3, 2), (8, 2)] { guess(tab, gadget, die) }
-  tab
-}
 
 test "you can't rehearse until your three dice are placed" {
   tab = open_game(solo)
@@ -47,7 +41,7 @@ test "a rehearsal plays the guesses and the lowest free dice, and counts for not
   tab.click("Cancel")
 
   tab.click("Back to planning")
-  expect tab.texts(css(".socket text")) == ["3", "9", "7"] and guesses(tab) == "8 - 12 - - 10"
+  expect waits(tab) == ["3", "9", "7"] and guesses(tab) == "8 - 12 - - 10"
   expect figures(tab) == half_guessed and tab.stored(:local, save_key) == saved
   tab.click("Clear guesses")
   expect figures(tab) == unguessed

@@ -1,14 +1,12 @@
 import json
 import test_tabs { BrowserTab, css, open_tab }
 import ../helpers {
-  assign, guess, guesses, open_game, open_planned, open_saved, solo, three_people,
+  assign, guess, guesses, open_game, open_planned, open_saved, solo, three_people, waits,
 }
 import ../rules/deal { all_plans }
 import ../rules/game { Game, save_key }
 
 with test_tabs
-
-fn waits(tab: BrowserTab) -> List<Text> { tab.texts(css(".socket text")) }
 
 test "guesses are made, swapped and taken back, on the cards or in the house" {
   tab = open_planned()

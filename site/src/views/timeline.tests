@@ -1,20 +1,23 @@
-import json
 import test_tabs { BrowserTab, css, open_blank_tab, wait }
-import ../helpers { assign, open_breakfast, solo }
+import ../helpers { assign, open_breakfast, open_on_a_phone, solo }
 import ../rules/game { Game, save_key }
 
 with test_tabs
 
 const track = css(".track")
 
-fn plan_on_a_phone() -> BrowserTab {
-  tab = open_blank_tab()
-  tab.add_touch_screen()
-  tab.resize(360, 640)
-  tab.store(:local, save_key, json.encode(Game(solo)))
-  tab.visit("/")
+type Playback = round | rehearsal | what_if
+
+fn watch_on_a_phone(playback: Playback) -> BrowserTab {
+  tab = open_on_a_phone(Game(solo))
   tab.click("Roll the dice")
   assign(tab, [0, 3, 1])
+  tab.click(if playback == :rehearsal { "Rehearse" } else { "Everyone talk!" })
+  if playback == :what_if {
+    tab.click("Skip to the end")
+    tab.click("Watch it")
+  }
+
   tab
 }
 
@@ -38,8 +41,7 @@ fn caption(tab: BrowserTab) -> Text { tab.texts(css(".caption")).join("") }
 
 test "a swipe up the timeline only scrolls, and a tap or a sideways drag goes to its slot" {
   set_time_limit(2m)
-  tab = plan_on_a_phone()
-  tab.click("Everyone talk!")
+  tab = watch_on_a_phone(:round)
   before = tab.bounding_box(track)
   swipe(tab, (0.8 * before.width, 200.0), (0.8 * before.width, 50.0))
   expect tab.bounding_box(track).y < before.y
@@ -58,19 +60,6 @@ test "a swipe up the timeline only scrolls, and a tap or a sideways drag goes to
 
   swipe(tab, (column(tab, 11), 100.0), (column(tab, 18), 100.0))
   expect caption(tab) == "Slot 18: the car is talking."
-}
-
-type Playback = round | rehearsal | what_if
-
-fn watch_on_a_phone(playback: Playback) -> BrowserTab {
-  tab = plan_on_a_phone()
-  tab.click(if playback == :rehearsal { "Rehearse" } else { "Everyone talk!" })
-  if playback == :what_if {
-    tab.click("Skip to the end")
-    tab.click("Watch it")
-  }
-
-  tab
 }
 
 // The page's words include the slot, the scores, the lanes so far and whether it's playing.
