@@ -2,7 +2,7 @@
 import json
 import test_tabs { BrowserTab, css }
 import ./helpers {
-  assign, figures, guess, guesses, open_game, open_saved, solo, three_people, two_people,
+  assign, figures, guess, guesses, open_game, open_saved, solo, three_people, two_people, waits,
 }
 import ./rules/deal { Round, all_plans }
 import ./rules/game { Game, game_at, save_key, with_other_secrets }
@@ -86,9 +86,12 @@ fn after_robin_tries(robins: [Int], guessed: [(Int, Int)], at_each_stage: fn(Bro
 
   tab.click("Lock in and pass it on")
   tab.hover(css("h1"))
+  expect tab.is_visible("Nan’s turn")
   at_each_stage(tab)
   tab.click("I’m Nan")
-  expect guesses(tab) == "- - - - - -" and tab.count(css(".through, .guess-tag")) == 0
+  expect tab.texts(css(".rolled")) == ["7", "7", "8", "12"] and waits(tab).is_empty()
+  expect guesses(tab) == "- - - - - -" and tab.count(css(".token .die, .through, .guess-tag")) == 0
+  at_each_stage(tab)
   assign(tab, [0, 2, 3])
   expect figures(tab) == [
     "Gets through 24% Danger: Nan’s alarm clock",
@@ -102,7 +105,7 @@ fn after_robin_tries(robins: [Int], guessed: [(Int, Int)], at_each_stage: fn(Bro
   tab.close()
 }
 
-test "guessing and rehearsing leave no trace for the next person" {
+test "a plan, its guesses and its rehearsal leave no trace for the next person" {
   set_time_limit(10m)
   var sights = List<Sight>(), stage = 0
   after_robin_tries([0, 1, 2], [], tab => sights.push(look(tab)))
@@ -111,7 +114,7 @@ test "guessing and rehearsing leave no trace for the next person" {
     stage += 1
   })
 
-  expect stage == 2
+  expect stage == 3
 }
 
 // Over the 24 shifts, these guesses are right for some plans and wrong for the rest.

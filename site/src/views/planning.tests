@@ -76,26 +76,6 @@ test "the rivals' dice and messages are on show once the dice are rolled" {
   expect tab.texts(css(".rival.seat-2 .length")) == ["1 point", "3 points", "2 points"]
 }
 
-// Everything that the second person is shown, before and after they pick up their dice.
-fn seen_by_nan(robins_dice: [Int]) -> List<Text> {
-  tab = open_game(two_people)
-  tab.click("I’m Robin")
-  assign(tab, robins_dice)
-  tab.click("Lock in and pass it on")
-  expect tab.is_visible("Nan’s turn")
-  curtain = tab.texts(css("body"))
-  tab.click("I’m Nan")
-  expect tab.texts(css(".rolled")) == ["7", "7", "8", "12"]
-  expect tab.count(css(".token .die")) == 0 and waits(tab).is_empty()
-  seen = curtain + tab.texts(css("body"))
-  tab.close()
-  seen
-}
-
-test "the next person sees the same page, whatever the first one chose" {
-  expect seen_by_nan([0, 1, 2]) == seen_by_nan([3, 2, 0])
-}
-
 test "once both people have planned, each one's dice are played" {
   tab = open_game(two_people)
   tab.click("I’m Robin")
