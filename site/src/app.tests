@@ -30,44 +30,6 @@ test "the rules say what par is" {
   expect tab.has_text(css("dialog"), "par, which is its expected points with no guesses")
 }
 
-test "a new game has the house and the players that were chosen" {
-  tab = open_tab("/")
-  tab.click("New game")
-  tab.type(css(".sitters .seat-0 select"), "Sharp computer")
-  expect tab.is_disabled("Move in") and tab.is_visible("At least one player has to be a person.")
-  tab.type(css(".sitters .seat-2 select"), "A person")
-  tab.type(css("dialog input"), "7")
-  tab.click("Move in")
-  expect tab.texts(css(".scoreboard dt")) == ["Robin", "Nan", "You"]
-  tab.click("Roll the dice")
-  expect tab.texts(css(".rolled")) == ["6", "6", "10", "12"]
-}
-
-test "a house that doesn't exist is refused, and Cancel keeps the game" {
-  tab = open_breakfast()
-  tab.click("Skip to the end")
-  tab.click("New game")
-  for number in ["", "0", "10000", "seven"] {
-    tab.type(css("dialog input"), number)
-    tab.press("enter")
-    expect tab.is_disabled("End it and move in")
-  }
-
-  tab.click("Cancel")
-  expect tab.texts(css(".total")) == ["1", "0", "3"]
-}
-
-test "starting the same game again clears the dice" {
-  tab = open_game(solo)
-  tab.click("Roll the dice")
-  assign(tab, [3])
-  tab.click("New game")
-  tab.type(css("dialog input"), "7")
-  tab.click("Move in")
-  tab.click("Roll the dice")
-  expect tab.count(css(".socket text")) == 0
-}
-
 test "two tabs share one game, and only the first plan counts" {
   set_time_limit(2m)
   first = open_game(solo)
@@ -234,16 +196,6 @@ test "a new game can be started when the browser can't save it, or can't read th
     tab.set_storage_full(false)
     tab.close()
   }
-}
-
-test "sound starts off, plays through a round, and is remembered" {
-  tab = open_breakfast()
-  expect tab.attribute("Sound", "aria-pressed") == "false"
-  tab.click("Sound")
-  wait(15s)
-  expect tab.is_visible("Replay")
-  tab.reload()
-  expect tab.attribute("Sound", "aria-pressed") == "true"
 }
 
 test "planning and playback fit a phone, and playback starts with the house in view" {

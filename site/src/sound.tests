@@ -1,5 +1,5 @@
 import json
-import test_tabs { BrowserTab, becomes_true, css }
+import test_tabs { BrowserTab, becomes_true, css, wait }
 import ./helpers { assign, open_breakfast, open_game, open_planned, open_saved, two_people }
 import ./rules/deal { all_plans }
 import ./rules/game { Game, Player, Setup, save_key }
@@ -11,7 +11,7 @@ FakeSpeaker is Speaker {
   fn play(self, _talkers: List<Gadget>) {}
 }
 
-with test_tabs, Speaker = FakeSpeaker {}
+with test_tabs
 
 // The notes that sound during these steps. Those that sound together are joined by a plus.
 fn heard(steps: fn()) -> Text {
@@ -29,7 +29,8 @@ fn watch_until(tab: BrowserTab, slot: Int) {
 
 fn watch_to_the_end(tab: BrowserTab) { expect becomes_true(30s, () => tab.is_visible("Replay")) }
 
-test "someone who plays alone hears their rehearsal, from the laptop's note in slot 4" {
+test "someone who plays alone hears their rehearsal, from the laptop's note in slot 4"
+    with Speaker = FakeSpeaker {} {
   tab = open_planned()
   expect heard(() => tab.click("Sound")) == "4"
   tab.click("Rehearse")
@@ -40,7 +41,8 @@ test "someone who plays alone hears their rehearsal, from the laptop's note in s
 // These are the talkers in helpers.tests' picture of the round, column by column.
 const breakfast_tune = "0 8 8 2+3+4+5 2+4+5 5 6 1 1 1+7 7 7"
 
-test "a round has a note for each talker in each slot, but only while sound is on" {
+test "a round has a note for each talker in each slot, but only while sound is on"
+    with Speaker = FakeSpeaker {} {
   set_time_limit(2m)
   tab = open_breakfast()
   expect heard(() => watch_to_the_end(tab)) == ""
@@ -60,7 +62,8 @@ fn rehearse_twice(tab: BrowserTab) {
   tab.click("Back to planning")
 }
 
-test "Robin's and Nan's rehearsals are silent, and then their round has its notes" {
+test "Robin's and Nan's rehearsals are silent, and then their round has its notes"
+    with Speaker = FakeSpeaker {} {
   set_time_limit(3m)
   tab = open_game(two_people)
   tab.click("Sound")
@@ -95,7 +98,8 @@ fn drawn_tune(tab: BrowserTab) -> Text {
   chords.join(" ")
 }
 
-test "whoever shares the device, nothing is heard of any turn until all three plans are in" {
+test "whoever shares the device, nothing is heard of any turn until all three plans are in"
+    with Speaker = FakeSpeaker {} {
   set_time_limit(3m)
   (person, computer) = (Player.person, Player.computer(:dozy))
   players = each(
@@ -121,7 +125,7 @@ test "whoever shares the device, nothing is heard of any turn until all three pl
   expect heard(() => watch_to_the_end(tab)) == drawn_tune(tab)
 }
 
-test "a lone person's rehearsal has all its notes, in any seat" {
+test "a lone person's rehearsal has all its notes, in any seat" with Speaker = FakeSpeaker {} {
   set_time_limit(2m)
   var players = [Player.computer(:dozy); 3]
   players[each(0..3)] = :person
@@ -133,7 +137,8 @@ test "a lone person's rehearsal has all its notes, in any seat" {
   expect heard(() => watch_to_the_end(tab)) == drawn_tune(tab)
 }
 
-test "when another tab ends a shared rehearsal, the round and its what-if have their notes" {
+test "when another tab ends a shared rehearsal, the round and its what-if have their notes"
+    with Speaker = FakeSpeaker {} {
   set_time_limit(2m)
   var game = Game(two_people)
   game.seal(0, all_plans[0])
@@ -147,4 +152,15 @@ test "when another tab ends a shared rehearsal, the round and its what-if have t
   expect heard(() => watch_to_the_end(tab)) == drawn_tune(tab)
   tab.click(css(".what-if.seat-0 button"))
   expect heard(() => watch_to_the_end(tab)) == drawn_tune(tab)
+}
+
+// Without the fake, this runs the real speaker's code.
+test "sound starts off, plays through a round, and is remembered" {
+  tab = open_breakfast()
+  expect tab.attribute("Sound", "aria-pressed") == "false"
+  tab.click("Sound")
+  wait(15s)
+  expect tab.is_visible("Replay")
+  tab.reload()
+  expect tab.attribute("Sound", "aria-pressed") == "true"
 }

@@ -1,10 +1,48 @@
 import json
 import test_tabs { BrowserTab, css, open_tab }
-import ../helpers { assign, open_game, open_saved, solo, two_people }
+import ../helpers { assign, open_breakfast, open_game, open_saved, solo, two_people, waits }
 import ../rules/deal { Round, all_plans }
 import ../rules/game { Game, Setup, game_at, save_key }
 
 with test_tabs
+
+test "a new game has the house and the players that were chosen" {
+  tab = open_tab("/")
+  tab.click("New game")
+  tab.type(css(".sitters .seat-0 select"), "Sharp computer")
+  expect tab.is_disabled("Move in") and tab.is_visible("At least one player has to be a person.")
+  tab.type(css(".sitters .seat-2 select"), "A person")
+  tab.type(css("dialog input"), "7")
+  tab.click("Move in")
+  expect tab.texts(css(".scoreboard dt")) == ["Robin", "Nan", "You"]
+  tab.click("Roll the dice")
+  expect tab.texts(css(".rolled")) == ["6", "6", "10", "12"]
+}
+
+test "a house that doesn't exist is refused, and Cancel keeps the game" {
+  tab = open_breakfast()
+  tab.click("Skip to the end")
+  tab.click("New game")
+  for number in ["", "0", "10000", "seven"] {
+    tab.type(css("dialog input"), number)
+    tab.press("enter")
+    expect tab.is_disabled("End it and move in")
+  }
+
+  tab.click("Cancel")
+  expect tab.texts(css(".total")) == ["1", "0", "3"]
+}
+
+test "starting the same game again clears the dice" {
+  tab = open_game(solo)
+  tab.click("Roll the dice")
+  assign(tab, [3])
+  tab.click("New game")
+  tab.type(css("dialog input"), "7")
+  tab.click("Move in")
+  tab.click("Roll the dice")
+  expect tab.count(css(".socket text")) == 0
+}
 
 // What the open dialog warns of, and then what its button says.
 fn offer(tab: BrowserTab) -> List<Text> { tab.texts(css("dialog .alert, dialog .primary")) }
