@@ -1,4 +1,4 @@
-import test_tabs { BrowserTab, css }
+import test_tabs { css }
 import ../helpers { open_breakfast, open_saved }
 import ../rules/game { with_lowest_dice }
 

@@ -1,7 +1,7 @@
 import json
 import test_tabs { BrowserTab, css, wait }
 import ../helpers { open_saved, play_whole_game, solo }
-import ../rules/deal { Plan, all_plans }
+import ../rules/deal { all_plans }
 import ../rules/game { Game, finished, game_at, save_key, with_lowest_dice }
 import ../rules/house
 

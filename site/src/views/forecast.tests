@@ -1,8 +1,8 @@
-import test_tabs { BrowserTab, css, open_blank_tab, wait }
+import test_tabs { BrowserTab, css, wait }
 import ../helpers {
   assign, figures, guess, half_guessed, open_game, open_on_a_phone, open_planned, solo, unguessed,
 }
-import ../rules/game { Game, Setup, save_key }
+import ../rules/game { Game, Setup }
 
 with test_tabs
 

@@ -1,7 +1,7 @@
 import json
 import test_tabs { BrowserTab, css, open_tab }
 import ../helpers { assign, open_breakfast, open_game, open_saved, solo, two_people, waits }
-import ../rules/deal { Round, all_plans }
+import ../rules/deal { all_plans }
 import ../rules/game { Game, Setup, game_at, save_key }
 
 with test_tabs
@@ -41,7 +41,7 @@ test "starting the same game again clears the dice" {
   tab.type(css("dialog input"), "7")
   tab.click("Move in")
   tab.click("Roll the dice")
-  expect tab.count(css(".socket text")) == 0
+  expect waits(tab).is_empty()
 }
 
 // What the open dialog warns of, and then what its button says.

@@ -1,10 +1,10 @@
 // The pars on the scoreboard.
 import test_tabs { BrowserTab, css, open_blank_tab, wait }
 import ../helpers {
-  assign, figures, guess, half_guessed, open_breakfast, open_game, open_half_guessed, open_planned,
-  open_saved, solo, three_people,
+  assign, figures, half_guessed, open_breakfast, open_game, open_half_guessed, open_saved, solo,
+  three_people,
 }
-import ../rules/deal { Plan, Round }
+import ../rules/deal { Round }
 import ../rules/game { Setup, with_lowest_dice }
 
 with test_tabs

@@ -1,5 +1,5 @@
 import json
-import test_tabs { BrowserTab, css, open_tab }
+import test_tabs { css, open_tab }
 import ../helpers {
   assign, guess, guesses, open_game, open_planned, open_saved, solo, three_people, waits,
 }

@@ -1,6 +1,6 @@
-import test_tabs { BrowserTab, css, open_blank_tab, wait }
+import test_tabs { BrowserTab, css, wait }
 import ../helpers { assign, open_breakfast, open_on_a_phone, solo }
-import ../rules/game { Game, save_key }
+import ../rules/game { Game }
 
 with test_tabs
 
