@@ -53,6 +53,7 @@ async function untilKilled(profile, steps, fault = () => {}) {
 
   const page = {
     texts: selector => ask(s => document.querySelector(s) && [...document.querySelectorAll(s)].map(e => e.textContent), selector),
+    count: async selector => (await ask(s => [document.querySelectorAll(s).length], selector))[0],
     click: label => ask(label => {
       const button = [...document.querySelectorAll("button:enabled")].find(b => b.id === label || b.textContent === label)
       button?.click()
@@ -75,7 +76,6 @@ async function untilKilled(profile, steps, fault = () => {}) {
     await send("Page.enable")
     await send("Page.addScriptToEvaluateOnNewDocument", { source: `(${fault})()` })
     await send("Page.navigate", { url })
-    await page.texts(".scoreboard")
     await steps(page)
   } finally {
     process.kill(-browser.pid, "SIGKILL")
@@ -89,7 +89,7 @@ function slowDisk() {
     const request = open(...values)
     request.addEventListener("success", event => {
       event.stopImmediatePropagation()
-      setTimeout(() => request.dispatchEvent(new Event("success")), 2000)
+      setTimeout(() => request.dispatchEvent(new Event("success")), 4000)
     }, { once: true })
     return request
   }
@@ -108,8 +108,12 @@ async function outlasts(before, after) {
       await before(page)
       await sleep(5000)
     })
-    await untilKilled(profile, () => sleep(1000), refusedReads)
     await untilKilled(profile, async page => {
+      await page.texts(".scoreboard")
+      await sleep(1000)
+    }, refusedReads)
+    await untilKilled(profile, async page => {
+      await expectOnlyLooking(page)
       await after(page)
       await page.reload()
       await after(page)
@@ -117,6 +121,13 @@ async function outlasts(before, after) {
   } finally {
     await rm(profile, { recursive: true, force: true, maxRetries: 10 })
   }
+}
+
+// Until the slow disk answers, there's no game to see and nothing to press.
+async function expectOnlyLooking(page) {
+  deepEqual(await page.texts(".app"), ["Looking for your game…"])
+  await sleep(1000)
+  deepEqual([await page.texts(".app"), await page.count("button")], [["Looking for your game…"], 0])
 }
 
 async function startHouse(page, number) {
@@ -161,7 +172,11 @@ await Promise.all([
   ),
   outlasts(
     page => startHouse(page, "7"),
-    async page => deepEqual(await whereabouts(page), ["7", "Breakfast"]),
+    async page => {
+      deepEqual(await whereabouts(page), ["7", "Breakfast"])
+      await page.click("Roll the dice")
+      deepEqual(await page.texts(".rolled"), ["3", "7", "7", "9"])
+    },
   ),
   outlasts(
     async page => {

@@ -255,6 +255,20 @@ test "a game from before there were backups carries on, and doesn't come back on
   expect tab.has_text(css("dialog"), "You’re now in 48.")
 }
 
+test "a backup from an earlier page is read, and the next is written in the same form" {
+  set_time_limit(2m)
+  tab = open_game(solo)
+  tab.store(:local, "game-2-saves", "2")
+  tab.store_file("game-2-backup", "\{\"game\":{old_lunch},\"saves\":3}".bytes)
+  tab.reload()
+  expect_lunch_as_it_was_played(tab)
+  tab.click("Next round")
+  wait(5s)
+  at_teatime = tab.stored(:local, "game-2") else panic("the game wasn't saved")
+  expect tab.stored(:local, "game-2-saves") == "4"
+  expect tab.stored_file("game-2-backup")?.text() == "\{\"game\":{at_teatime},\"saves\":4}"
+}
+
 test "the backup doesn't undo what was played in a tab that still has the older page" {
   set_time_limit(2m)
   first = open_game(solo)

@@ -78,3 +78,29 @@ test "movie night has the same name in the replay and in the final table" {
     tab.close()
   }
 }
+
+test "a round with no crash says so, and everyone scores all their messages" {
+  tab = open_saved(with_lowest_dice(673, playing: :breakfast))
+  expect tab.texts(css("h2[role=status], .commentary li"))
+    == ["On the air…", "The dice are out, and everyone’s counting down."]
+  tab.click("Skip to the end")
+  expect tab.texts(css("h2[role=status], .commentary li"))
+    == ["Every message got through.", "Not one crash. Enjoy it while it lasts."]
+  expect tab.texts(css(".total")) == ["6", "6", "6"]
+  expect tab.texts(css(".caption"))
+    == ["All quiet. Drag along the timeline to see any moment again."]
+}
+
+test "a gadget that cuts in on what's already lost joins the pile-up" {
+  tab = open_saved(with_lowest_dice(7, playing: :breakfast))
+  tab.click("Skip to the end")
+  expect tab.texts(css(".total")) == ["3", "3", "3"]
+  expect tab.texts(css(".commentary .title")) == [
+    "The car ruined the gas bill",
+    "The alarm clock joined the pile-up",
+    "The baby monitor joined the pile-up",
+  ]
+  expect tab.texts(css(".commentary b")) == ["6 lost", "2 lost", "1 lost"]
+  expect tab.texts(css(".commentary small"))[2]
+    == "Nan’s baby monitor couldn’t hear Nan’s alarm clock through the brick, and cut in at slot 12."
+}

@@ -60,6 +60,18 @@ test "a tie for the most points is a shared win" {
   expect tab.texts(css(".verdict")) == ["Nan and Theo share the win!"]
 }
 
+test "three can share the win, and the same three play again" {
+  tab = open_saved(with_lowest_dice(161))
+  expect tab.texts(css(".total")) == ["10", "10", "10"]
+  expect tab.texts(css(".verdict")) == ["Robin, Nan and Theo share the win!"]
+  wait(3s)
+  tab.click("Play again in a new house")
+  expect tab.texts(css(".briefing h2, .briefing p"))
+    == ["Robin’s turn", "Pass the device to Robin. Everyone else, look away."]
+  tab.click("New game")
+  expect [0, 1, 2].all(seat => tab.value(css(".sitters .seat-{seat} select")) == "person")
+}
+
 test "a tied award is shared, under one title" {
   tab = open_saved(with_lowest_dice(1))
   expect tab.texts(css(".total")) == ["18", "21", "8"]

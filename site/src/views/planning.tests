@@ -24,6 +24,14 @@ test "pointing at a gadget shows who it can and can't hear" {
   expect tab.count(css(".unheard")) == 0
 }
 
+test "a gadget with no blind spot is said to hear everyone" {
+  tab = open_game(solo)
+  tab.hover("Nan’s scale")
+  expect tab.texts(css(".caption")) == ["Nan’s scale hears everyone."]
+  expect tab.count(css(".heard")) == 8 and tab.count(css(".unheard")) == 0
+  expect tab.texts(css(".rival.seat-1 .blind-spots"))[2] == "hears all"
+}
+
 test "you can't go on until every gadget has a die" {
   tab = open_rolled()
   assign(tab, [3, 0])

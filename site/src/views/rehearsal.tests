@@ -63,6 +63,25 @@ test "you can go back at any moment, and the next rehearsal starts afresh" {
   expect tab.texts(css(".token .die")) == ["3", "9", "7", "7", "7", "8", "6", "6", "10"]
 }
 
+test "a reload during a rehearsal goes back to before the roll" {
+  tab = open_planned()
+  guess(tab, 5, 3)
+  tab.click("Rehearse")
+  tab.reload()
+  tab.click("Roll the dice")
+  expect tab.texts(css(".rolled")) == ["3", "7", "7", "9"]
+  expect waits(tab).is_empty() and guesses(tab) == "- - - - - -"
+}
+
+test "starting the same game again ends a rehearsal" {
+  tab = open_planned()
+  tab.click("Rehearse")
+  tab.click("New game")
+  tab.type(css("dialog input"), "7")
+  tab.click("Move in")
+  expect not tab.is_visible(banner) and tab.is_visible("Roll the dice")
+}
+
 // The timeline and the commentary, once a round has been played to its end.
 fn outcome(tab: BrowserTab) -> List<Text> {
   tab.click("Skip to the end")

@@ -53,6 +53,29 @@ test "playback gives nothing away early, and can be paused" {
   expect tab.is_enabled("Next round")
 }
 
+test "playback waits at the start, lingers on a crash, and takes ten seconds over breakfast" {
+  tab = open_breakfast()
+  var elapsed = 0ms
+  for (time, slot) in [
+    (1100ms, "1"),
+    (1300ms, "2"),
+    (4300ms, "11"),
+    (5400ms, "11"),
+    (5500ms, "12"),
+    (10100ms, "21"),
+  ] {
+    wait(time - elapsed)
+    elapsed = time
+    expect (time, tab.value("Time slot")) == (time, slot)
+  }
+
+  expect tab.is_disabled("Next round")
+  wait(200ms)
+  expect tab.is_visible("Replay")
+  tab.click("Next round")
+  expect tab.texts(css(".briefing li"))[2].ends_with("This round that’s 1, 2 and 4.")
+}
+
 test "scrubbing back stops playback, and keeps what's been seen" {
   tab = open_breakfast()
   tab.type("Time slot", "12")

@@ -1,5 +1,6 @@
 import test_tabs { css, wait }
-import ../helpers { assign, open_breakfast, open_game, solo }
+import ../helpers { assign, open_breakfast, open_game, open_saved, solo }
+import ../rules/game { with_lowest_dice }
 
 with test_tabs
 
@@ -38,4 +39,24 @@ test "the best plan gets the credit" {
   tab.click("Everyone talk!")
   tab.click("Skip to the end")
   expect tab.texts(css(".what-if")) == ["You couldn’t have scored more with those dice."]
+}
+
+test "a what-if can't move the game on, and a reload gives the real round from its start" {
+  tab = open_saved(with_lowest_dice(7, playing: :breakfast))
+  tab.click("Skip to the end")
+  expect tab.texts(css(".what-if p"))[1]
+    == "Nan could have scored 6, with the baby monitor on 7, the alarm clock on 12 and the scale "
+      + "on 8."
+  tab.click(css(".what-if.seat-1 button"))
+  expect tab.is_visible("What if… (this one doesn’t count)")
+  expect tab.texts(css(".go")) == ["Back to what happened"]
+  tab.click("Skip to the end")
+  expect tab.texts(css(".results li"))[3..6] == ["+1", "+2", "+3"]
+  expect tab.texts(css(".total")) == ["3", "3", "3"]
+
+  tab.reload()
+  expect tab.value("Time slot") == "1" and tab.texts(css(".go")) == ["Next round"]
+  expect tab.texts(css(".token .die"))[3..6] == ["7", "7", "8"]
+  tab.click("Skip to the end")
+  expect tab.texts(css(".total")) == ["3", "3", "3"]
 }
