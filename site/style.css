@@ -45,6 +45,10 @@ dialog { --input: #666e9f; background: var(--panel); color: var(--chalk) }
   .caption { min-height: 2.6em; font-size: 13px; line-height: 1.3 }
 }
 
+/* A what-if and a rehearsal are framed and labeled, since they don't count. */
+.imagined { outline: 2px dashed var(--faint); outline-offset: -2px }
+.eyebrow { margin: 0; color: var(--faint); font-size: 13px; font-weight: 700 }
+
 /* The button that moves the game on. */
 button.go {
   flex: none;

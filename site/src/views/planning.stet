@@ -14,7 +14,7 @@ import ./briefing { Briefing }
 import ./die { DieFace }
 import ./forecast { Expectation }
 import ./house_map { HouseMap, Token }
-import ./replay { Replay }
+import ./rehearsal { Rehearsal }
 import ./rivals { Rivals }
 import ./scoreboard { Scoreboard }
 import ./signals { Earshot }
@@ -56,7 +56,7 @@ pub view Planning(dealt: Deal, round: Round, seat: Seat) {
   if @rehearsal is some(aired) {
     // Those who are looking away could tell the plan from the notes.
     if words.people(session.setup) > 1 { <sound.Hush/> }
-    <Replay aired={aired} is_rehearsal={true} on.back={@rehearsal = none}/>
+    <Rehearsal aired={aired} on.back={@rehearsal = none}/>
     return
   }
 
