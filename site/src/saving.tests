@@ -2,7 +2,7 @@
 import test_tabs { BrowserTab, css, open_blank_tab, open_tab, wait }
 import ./helpers { assign, open_breakfast, open_game, open_planned, open_saved, solo, two_people }
 import ./rules/deal { all_plans }
-import ./rules/game { finished, game_at }
+import ./rules/game { Setup, finished, game_at }
 
 with test_tabs
 
