@@ -42,21 +42,22 @@ view Page() {
         </button>
       </div>
     </header>
-    <main><Screen key={session.games_started}/></main>
+    <main><Screen/></main>
     if @open == :help { <HelpDialog on.close={@open = none}/> }
     if @open == :new_game { <NewGameDialog on.close={@open = none}/> }
   </div>
 }
 
-// The keys start a screen afresh whenever the game moves on, even if another tab moved it.
+// A screen starts afresh whenever its key changes, even if it was another tab that moved the game.
 view Screen() {
   if session.round is some(round) and session.dealt is some(dealt) {
     if session.turn is some(seat) {
-      <Planning key={(session.setup, round, seat)} dealt={dealt} round={round} seat={seat}/>
+      <Planning key={session.stage} dealt={dealt} round={round} seat={seat}/>
     } else if session.revealed is some(plans) {
-      <Replay key={(session.setup, round, plans)} aired={Broadcast(dealt, plans)}/>
+      <Replay key={session.stage} aired={Broadcast(dealt, plans)}/>
     }
   } else {
+    // Another tab's result can replace this one, and "Play again" then waits its two seconds anew.
     <Finale key={session.catch_ups}/>
   }
 }

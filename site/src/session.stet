@@ -1,6 +1,6 @@
 // The views' window on the game that's being played: what they may know of it, and the moves that
 // they can make.
-import ./rules/deal { Deal, Plan }
+import ./rules/deal { Deal, Plan, Plans, Round }
 import ./rules/game { Game, Setup }
 import ./rules/house { HouseNumber }
 import ./rules/par
@@ -31,9 +31,20 @@ pub live totals = standings.totals(@history)
 pub live pars = par.shown(@home, @current)
 
 // This tells a game from a fresh start of the very same one.
-pub var games_started = 0
+var games_started = 0
 
-// How often this tab has taken on a game that another saved.
+// A stage is one person's turn, or one round's playback, in one game.
+pub type Stage { games_started: Int, setup: Setup, round: Round?, turn: Seat?, revealed: Plans? }
+
+pub live stage = Stage {
+  games_started: @games_started,
+  setup: @setup,
+  round: @round,
+  turn: @turn,
+  revealed: @revealed,
+}
+
+// This rises whenever the tab takes on a game that another saved, even one at the same stage.
 pub live catch_ups = @saved.catch_ups
 
 pub fn random_number() -> HouseNumber { 1 + Random.below(house.highest_number) }

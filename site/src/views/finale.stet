@@ -20,7 +20,7 @@ pub view Finale() {
   live winners = standings.winners(session.totals)
 
   // "Play again" can appear just where "See who won" was, and one click too many would wipe all
-  // this.
+  // this. The wait starts with the view, so app.stet gives each result a key of its own.
   task settle {
     await sleep(2s)
     @is_fresh = false
