@@ -6,6 +6,7 @@ import ./views/finale { Finale }
 import ./views/help { HelpDialog }
 import ./views/new_game { NewGameDialog }
 import ./views/planning { Planning }
+import ./views/rehearsal
 import ./views/replay { Replay }
 import ./views/scoreboard { RoundTrack }
 
@@ -30,7 +31,7 @@ view Page() {
           class="ghost small"
           aria-label="Sound"
           aria-pressed={sound.is_on}
-          on.click={sound.toggle()}
+          on.click={sound.toggle(rehearsal.is_silent)}
         >
           <Icon name={if sound.is_on { icons.volume_2 } else { icons.volume_x }}/>
         </button>

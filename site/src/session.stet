@@ -6,6 +6,7 @@ import ./rules/house { HouseNumber }
 import ./rules/par
 import ./rules/seats { Seat }
 import ./rules/standings
+import ./rules/words
 import ./saving
 
 var first_game =
@@ -19,6 +20,7 @@ live current = @saved.game
 
 pub live is_loading = @saved.is_loading
 pub live setup = @current.setup
+pub live is_shared = words.people(@setup) > 1
 pub live home = house.generate(@setup.number)
 pub live round = @current.round()
 pub live turn = @current.turn()

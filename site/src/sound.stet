@@ -12,24 +12,14 @@ pub live is_on = @setting.value
 // A browser allows sound only after a click or a key press, so this is made for the first note.
 var audio: AudioContext? = none
 
-var is_hushed = false
-
-// Nothing sounds while this is drawn, not even the Sound button's own note. The setting stays.
-pub view Hush() {
-  task hush {
-    @is_hushed = true
-    on_exit(() => @is_hushed = false)
-    await until false
-  }
-}
-
-pub fn toggle() {
+// Turning sound on plays a note, unless it has to be done silently.
+pub fn toggle(is_silent: Bool) {
   @setting.set(not @is_on)
-  play([4])
+  if not is_silent { play([4]) }
 }
 
 pub fn play(talkers: List<Gadget>) {
-  if @is_on and not @is_hushed { Speaker.play(talkers) }
+  if @is_on { Speaker.play(talkers) }
 }
 
 // Tests listen here.

@@ -164,3 +164,23 @@ test "sound starts off, plays through a round, and is remembered" {
   tab.reload()
   expect tab.attribute("Sound", "aria-pressed") == "true"
 }
+
+test "the Sound button has its note in a shared turn, except while it's being rehearsed"
+    with Speaker = FakeSpeaker {} {
+  tab = open_game(two_people)
+  tab.click("I’m Robin")
+  assign(tab, [0, 3, 1])
+  for (button, note) in [("Rehearse", ""), ("Back to planning", "4"), ("Rehearse", "")] {
+    tab.click(button)
+    expect heard(() => turn_sound_on_and_off(tab)) == note
+  }
+
+  tab.click("New game")
+  tab.type(css("dialog input"), "7")
+  tab.click("Move in")
+  expect heard(() => turn_sound_on_and_off(tab)) == "4"
+}
+
+fn turn_sound_on_and_off(tab: BrowserTab) {
+  for _ in 0..2 { tab.click("Sound") }
+}

@@ -15,11 +15,10 @@ table blurb(round: Round) -> Str {
 }
 
 pub view Briefing(round: Round, seat: Seat, on.roll) {
-  live is_shared = words.people(session.setup) > 1
   live lengths = words.listed(round.lengths.map(length => "{length}"))
 
   <div class="briefing">
-    if @is_shared {
+    if session.is_shared {
       <h2>"{words.player(session.setup, seat)}’s turn"</h2>
       <p>"Pass the device to {words.player(session.setup, seat)}. Everyone else, look away."</p>
     } else {
@@ -50,6 +49,6 @@ pub view Briefing(round: Round, seat: Seat, on.roll) {
   </div>
   <button class="go" autofocus on.click={on.roll()}>
     <Icon name={icons.dices}/>
-    if @is_shared { "I’m {words.player(session.setup, seat)}" } else { "Roll the dice" }
+    if session.is_shared { "I’m {words.player(session.setup, seat)}" } else { "Roll the dice" }
   </button>
 }

@@ -23,7 +23,6 @@ pub view Planning(dealt: Deal, round: Round, seat: Seat) {
   var has_rolled = false
   var draft = Draft(seat)
   var inspected: Gadget? = none
-  var rehearsal: Broadcast? = none
   var has_rehearsed = false
 
   live forecast = odds.work_out(dealt, @draft)
@@ -41,7 +40,7 @@ pub view Planning(dealt: Deal, round: Round, seat: Seat) {
   }
 
   fn rehearse() {
-    @rehearsal = ways.rehearsal(dealt, @draft)
+    rehearsal.begin(ways.rehearsal(dealt, @draft) else return)
     (@has_rehearsed, @inspected) = (true, none)
   }
 
@@ -50,13 +49,10 @@ pub view Planning(dealt: Deal, round: Round, seat: Seat) {
     restart on session.catch_ups
 
     @draft.clear_guesses()
-    @rehearsal = none
   }
 
-  if @rehearsal is some(aired) {
-    // Those who are looking away could tell the plan from the notes.
-    if words.people(session.setup) > 1 { <sound.Hush/> }
-    <Rehearsal aired={aired} on.back={@rehearsal = none}/>
+  if rehearsal.showing is some(aired) {
+    <Rehearsal aired={aired}/>
     return
   }
 

@@ -8,7 +8,7 @@ import ./live_map { LiveMap }
 import ./timeline { Legend, Timeline }
 
 // Steps through a broadcast, and sounds the notes of each slot that it comes to.
-pub helper moving_playhead(through: Broadcast) {
+pub helper moving_playhead(through: Broadcast, is_silent: Bool = false) {
   // The slot under the playhead, and the furthest that it has been.
   pub var now = 0
   pub var seen = 0
@@ -45,7 +45,7 @@ pub helper moving_playhead(through: Broadcast) {
     while @now < @end {
       await sleep(time_on(through, @now))
       move_to(@now + 1)
-      sound.play(through.talkers(@now))
+      if not is_silent { sound.play(through.talkers(@now)) }
     }
 
     @is_playing = false
