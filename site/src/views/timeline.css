@@ -6,15 +6,6 @@ ol li { --emblem: 21px; display: flex; align-items: center; gap: 7px; height: 25
 .results .scored { color: var(--clear); animation: pop 0.3s }
 .results .spoiled { color: var(--crash); animation: pop 0.3s }
 
-.track { position: relative; container-type: inline-size; border-radius: 6px; cursor: ew-resize; touch-action: pan-y }
-.track > * { pointer-events: none }
-.track > svg { display: block }
-.track input { position: absolute; inset: 0; width: 100%; max-width: none; height: 100%; margin: 0; opacity: 0 }
-.track:has(:focus-visible) { outline: 2px solid var(--chalk); outline-offset: 2px }
-
-/* Just past the last slot is the end of the round. */
-.track::after { position: absolute; inset: 0 auto 0 100%; width: calc(50% / var(--slots)); content: "" }
-
 .ruler { fill: var(--faint); font-size: 11px; text-anchor: middle }
 .groove { fill: var(--seat); opacity: 0.07 }
 .jam { fill: var(--crash); opacity: 0.2 }

@@ -1,59 +1,16 @@
 // A lane for each gadget, which shows what it did in every slot.
-import browser
 import ../rules/broadcast { Broadcast }
 import ../rules/seats { Gadget, gadget_count }
 import ../rules/words
 import ./gadget_card { Emblem }
+import ./scrubber { Scrubber }
 
 const lane_height = 25
 const ruler_height = 16
 
-// By the time that a finger has gone this many pixels, the browser has chosen whether to scroll.
-const drag_distance = 16.0
-
-// The pointer that's down on the lanes, and where in the window it landed.
-data Press { id: Int, x: F64, y: F64, is_scrubbing: Bool }
-
 // The slots up to `seen` are filled in, and the playhead is on `now`.
 pub view Timeline(aired: Broadcast, now: Int, seen: Int, on.seek: Int) {
-  var press: Press? = none
-
-  // Where a finger was lifted without having been dragged. A click follows if that was a tap, and
-  // didn't just stop a coasting page. But the browser may move the click by some pixels.
-  var touched: Int? = none
-
   live house = aired.dealt.house
-
-  fn seek(slot: Int) {
-    on.seek(slot)
-    document.element("input#time-slot").focus(focus_visible: false, prevent_scroll: true)
-  }
-
-  // A mouse scrubs at once, but a finger or a pen may be about to scroll.
-  fn begin_press(pointer: PointerEvent) {
-    if pointer.button != 0 { return }
-    is_scrubbing = not pointer.touch and not pointer.pen
-    @press = Press { id: pointer.id, x: pointer.client_x, y: pointer.client_y, is_scrubbing }
-    @touched = none
-    if is_scrubbing { seek(slot_under(aired, pointer)) }
-  }
-
-  fn follow_press(pointer: PointerEvent) {
-    held = @press else return
-    if held.id != pointer.id { return }
-    (across, down) = ((pointer.client_x - held.x).abs(), (pointer.client_y - held.y).abs())
-    if held.is_scrubbing or across > max(down, drag_distance) {
-      @press = Press { ..held, is_scrubbing: true }
-      seek(slot_under(aired, pointer))
-    } else if down > drag_distance {
-      @press = none
-    }
-  }
-
-  fn end_press(pointer: PointerEvent) {
-    if @press is some(held) and not held.is_scrubbing { @touched = slot_under(aired, pointer) }
-    @press = none
-  }
 
   <div class="timeline">
     <ol class="names">
@@ -64,17 +21,7 @@ pub view Timeline(aired: Broadcast, now: Int, seen: Int, on.seek: Int) {
         </li>
       }
     </ol>
-    <div
-      class="track"
-      style.--slots={aired.duration()}
-      on.pointerdown={begin_press(event)}
-      on.pointermove={follow_press(event)}
-      on.pointerup={end_press(event)}
-      on.pointercancel={@press = none}
-      on.click={if @touched.take() is some(slot) { seek(slot) }}
-      // This would take the focus from the slider.
-      on.mousedown.prevent={}
-    >
+    <Scrubber slots={aired.duration()} now={now} on.seek={on.seek(value)}>
       <svg width="100%" height={ruler_height + gadget_count * lane_height} aria-hidden="true">
         for slot in 0..aired.duration() {
           if slot == 0 or slot % 5 == 4 {
@@ -102,18 +49,7 @@ pub view Timeline(aired: Broadcast, now: Int, seen: Int, on.seek: Int) {
           />
         }
       </svg>
-      // This is for the keys and screen readers. No pointer reaches it, since a slider takes a
-      // value from any finger that lands on it.
-      <input
-        id="time-slot"
-        type="range"
-        aria-label="Time slot"
-        min="1"
-        max={aired.duration() + 1}
-        value={now + 1}
-        on.input={on.seek(value - 1)}
-      />
-    </div>
+    </Scrubber>
     <ol class="results">
       for gadget in 0..gadget_count {
         <li>
@@ -126,11 +62,6 @@ pub view Timeline(aired: Broadcast, now: Int, seen: Int, on.seek: Int) {
       }
     </ol>
   </div>
-}
-
-// Anywhere beyond the last slot is the end of the round.
-fn slot_under(aired: Broadcast, pointer: PointerEvent) -> Int {
-  (F64(aired.duration()) * pointer.x / pointer.width).floor().to_int_clamped(0, aired.duration())
 }
 
 // A number of slots, as a share of the track's width.
