@@ -2,7 +2,8 @@
 import ./air { Burst }
 import ./deal { Deal, Plans }
 import ./draft { Draft }
-import ./seats { Gadget, Place, gadget_count, gadgets_each }
+import ./ranking
+import ./seats { Gadget, Place, Seat, gadget_count, gadgets_each }
 import ./ways
 
 // The number of ways in which a message scores, and the gadgets that most often share a slot with
@@ -39,15 +40,24 @@ pub fn work_out(dealt: Deal, draft: Draft) -> Odds? {
   }
 
   if draft.plan() is none { return none }
-  rounds = ways.all(draft).map(plans => dealt.play(plans))
+  rounds = play_every_way(dealt, draft)
   Odds {
     ways: rounds.size,
     chances: List.filled_by(
       gadgets_each,
       place => chance(rounds, seats.gadget_at(draft.seat, place)),
     ),
-    points: rounds.sum(bursts => deal.score(bursts, draft.seat)),
+    points: total_score(rounds, draft.seat),
   }
+}
+
+// How the round goes in each of the ways that agree with a draft.
+pub fn play_every_way(dealt: Deal, draft: Draft) -> List<List<Burst>> {
+  ways.all(draft).map(plans => dealt.play(plans))
+}
+
+pub fn total_score(rounds: [List<Burst>], seat: Seat) -> Int {
+  rounds.sum(bursts => deal.score(bursts, seat))
 }
 
 spec fn shares_slot(bursts: [Burst], gadget: Gadget, other: Gadget) -> Bool {
@@ -86,7 +96,7 @@ fn chance(rounds: [List<Burst>], gadget: Gadget) -> Chance {
     sure_if_never_shared(rounds, gadget)
   }
 
-  Chance { through, dangers: commonest(clashes) }
+  Chance { through, dangers: ranking.top_gadgets(clashes) }
 }
 
 proof fn sure_if_never_shared(rounds: [List<Burst>], gadget: Gadget) {
@@ -98,25 +108,6 @@ proof fn sure_if_never_shared(rounds: [List<Burst>], gadget: Gadget) {
     (air.points(bursts, gadget) > 0)
       == every other: Gadget { not shares_slot(bursts, gadget, other) }
   }
-}
-
-// The gadgets with the highest count, if that's above 0.
-fn commonest(counts: [Int]) -> List<Gadget> {
-  require counts.size == gadget_count
-  claim every gadget: Gadget {
-    result.has(gadget) == (counts[gadget] > 0 and counts.all(other => other <= counts[gadget]))
-  }
-
-  claim result.is_empty() == counts.all(count => count <= 0)
-  claim every i in 1..result.size { result[i - 1] < result[i] }
-
-  most = counts.max() else panic("there are no gadgets")
-  var found = List<Gadget>()
-  for gadget, count in counts {
-    if count > 0 and count == most { found.push(gadget) }
-  }
-
-  found
 }
 
 // Whether this is the nearest whole number to a fraction, with halves rounded up.

@@ -16,8 +16,7 @@ fn points(dealt: Deal, seat: Seat, plan: Plan) -> Int {
   spec played = ways.all(unguessed(seat, plan)).map(plans => dealt.play(plans))
   claim result == played.sum(bursts => deal.score(bursts, seat))
 
-  rounds = ways.all(unguessed(seat, plan)).map(plans => dealt.play(plans))
-  rounds.sum(bursts => deal.score(bursts, seat))
+  odds.total_score(odds.play_every_way(dealt, unguessed(seat, plan)), seat)
 }
 
 fn unguessed(seat: Seat, plan: Plan) -> Draft {

@@ -3,6 +3,7 @@ import ./broadcast { Broadcast }
 import ./deal { Deal, Round }
 import ./game { Game }
 import ./house { House }
+import ./ranking
 import ./seats { Gadget, Seat }
 
 pub fn history(home: House, game: Game) -> List<Broadcast> {
@@ -46,12 +47,7 @@ pub fn winners(scores: [Int]) -> List<Seat> {
 
   claim every i in 1..result.size { result[i - 1] < result[i] }
 
-  var best = List<Seat>()
-  for seat, score in scores {
-    if scores.all(other => other <= score) { best.push(seat) }
-  }
-
-  best
+  seats.all_seats.filter(seat => ranking.is_highest(scores[seat], scores))
 }
 
 pub table Award | title: Str {
@@ -87,13 +83,7 @@ pub fn holders(rounds: [Broadcast], award: Award) -> List<Gadget> {
     }
   }
 
-  tallies = seats.all_gadgets.map(gadget => tally(rounds, award, gadget))
-  var best = List<Gadget>()
-  for gadget, amount in tallies {
-    if amount > 0 and tallies.all(other => other <= amount) { best.push(gadget) }
-  }
-
-  best
+  ranking.top_gadgets(seats.all_gadgets.map(gadget => tally(rounds, award, gadget)))
 }
 
 expect winners([14, 16, 12]) == [1] and winners([9, 3, 9]) == [0, 2]
