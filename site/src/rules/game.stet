@@ -96,17 +96,6 @@ pub fn Game.is_under_way(self) -> Bool {
     or seats.all_seats.any(seat => @setup.players[seat] == :person and @sealed[seat] is not none)
 }
 
-// From the moment that a plan is locked in, no move but the last leaves a game without its warning.
-pub fn stays_under_way(take game: Game, seat: Seat, plan: Plan) -> Bool {
-  claim result
-
-  if game.turn() != seat and not game.is_under_way() { return true }
-  game.seal(seat, plan)
-  if not game.is_under_way() { return false }
-  game.advance()
-  game.is_under_way() == (game.round() is not none)
-}
-
 // Takes a seat's plan, if it's that seat's turn. A plan can't be changed once it's in.
 pub fn Game.seal(edit self, seat: Seat, plan: Plan) {
   claim @setup == old @setup and @earlier == old @earlier
@@ -159,4 +148,17 @@ pub fn Game.advance(edit self) {
   if @round() is none { return }
   @earlier.push(@revealed() else return)
   @sealed = if @round() is some(round) { opening_plans(@setup, round) } else { [none; seat_count] }
+}
+
+// From the moment that a plan is locked in, no move but the last leaves a game without its warning.
+//
+// Nothing calls this. It's only here so that its claim is proved.
+fn stays_under_way(take game: Game, seat: Seat, plan: Plan) -> Bool {
+  claim result
+
+  if game.turn() != seat and not game.is_under_way() { return true }
+  game.seal(seat, plan)
+  if not game.is_under_way() { return false }
+  game.advance()
+  game.is_under_way() == (game.round() is not none)
 }

@@ -61,7 +61,9 @@ pub fn shown(home: House, game: Game) -> List<Int>? {
 }
 
 // A par is exact, and it's just what "Expect" says for that plan with no guesses.
-pub fn is_what_was_expected(home: House, game: Game, draft: Draft) -> Bool {
+//
+// Nothing calls this. It's only here so that its claim is proved.
+fn is_what_was_expected(home: House, game: Game, draft: Draft) -> Bool {
   require home.number == game.setup.number
   claim result
 

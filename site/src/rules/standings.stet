@@ -25,19 +25,6 @@ pub fn totals(rounds: [Broadcast]) -> List<Int> {
   seats.all_seats.map(seat => rounds.sum(aired => aired.score(seat)))
 }
 
-// Moving on adds to each total just what the round was seen to score, and rescores no earlier one.
-pub fn moving_on_keeps_scores(home: House, take game: Game, seat: Seat) -> Bool {
-  require home.number == game.setup.number
-  claim result
-
-  round = game.round() else return true
-  watched = Broadcast(Deal(home, round), game.revealed() else return true)
-  before = history(home, game)
-  game.advance()
-  after = history(home, game)
-  after == before + [watched] and totals(after)[seat] == totals(before)[seat] + watched.score(seat)
-}
-
 // Players who tie for the most points share the win.
 pub fn winners(scores: [Int]) -> List<Seat> {
   require scores.size == seats.seat_count
@@ -84,6 +71,21 @@ pub fn holders(rounds: [Broadcast], award: Award) -> List<Gadget> {
   }
 
   ranking.top_gadgets(seats.all_gadgets.map(gadget => tally(rounds, award, gadget)))
+}
+
+// Moving on adds to each total just what the round was seen to score, and rescores no earlier one.
+//
+// Nothing calls this. It's only here so that its claim is proved.
+fn moving_on_keeps_scores(home: House, take game: Game, seat: Seat) -> Bool {
+  require home.number == game.setup.number
+  claim result
+
+  round = game.round() else return true
+  watched = Broadcast(Deal(home, round), game.revealed() else return true)
+  before = history(home, game)
+  game.advance()
+  after = history(home, game)
+  after == before + [watched] and totals(after)[seat] == totals(before)[seat] + watched.score(seat)
 }
 
 expect winners([14, 16, 12]) == [1] and winners([9, 3, 9]) == [0, 2]
