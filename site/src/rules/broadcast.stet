@@ -158,15 +158,15 @@ pub fn Broadcast.crash_at(self, slot: Int) -> Crash? {
   Crash { slot, starters, interrupted: talkers.filter(gadget => @bursts[gadget].start < slot) }
 }
 
+// Whether this gadget is talking in this slot, and has had the air to itself until then.
+spec fn Broadcast.is_whole_at(self, gadget: Gadget, slot: Int) -> Bool {
+  @bursts[gadget].covers(slot)
+    and every earlier in @bursts[gadget].start..slot { not @is_overlapped(gadget, earlier) }
+}
+
 // The messages that this crash spoiled, leaving out any that an earlier one already had.
 pub fn Broadcast.casualties(self, crash: Crash) -> List<Gadget> {
-  claim every gadget: Gadget {
-    result.has(gadget)
-      == (@bursts[gadget].covers(crash.slot)
-        and every earlier in @bursts[gadget].start..crash.slot {
-          not @is_overlapped(gadget, earlier)
-        })
-  }
+  claim every gadget: Gadget { result.has(gadget) == @is_whole_at(gadget, crash.slot) }
 
   @talkers(crash.slot).filter(gadget => not @was_spoiled_before(gadget, crash.slot))
 }
@@ -181,12 +181,6 @@ fn Broadcast.was_spoiled_before(self, gadget: Gadget, slot: Int) -> Bool {
 
 pub fn Broadcast.cost(self, crash: Crash) -> Int {
   @casualties(crash).sum(gadget => Int(@bursts[gadget].length))
-}
-
-// Whether this gadget is talking in this slot, and has had the air to itself until then.
-spec fn Broadcast.is_whole_at(self, gadget: Gadget, slot: Int) -> Bool {
-  @bursts[gadget].covers(slot)
-    and every earlier in @bursts[gadget].start..slot { not @is_overlapped(gadget, earlier) }
 }
 
 // The points of the other messages that a gadget spoiled by starting to talk.
