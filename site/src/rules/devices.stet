@@ -32,9 +32,13 @@ pub table Device | noun: Str      | room: RoomKind {
   vacuum         | "vacuum"       | :laundry
 }
 
+// blame.stet knows the movie by this topic, so no other may be the same. story.stet's title for a
+// TV that cuts in, and its claims, speak of the movie in their own words.
+pub const movie: Literal = "the movie"
+
 // What a device has to say, from its shortest message to its longest. Each can follow "ruined".
 pub table topics(device: Device) -> [Literal; 3] {
-  :tv           => ["the weather forecast", "the cup final", "the movie"]
+  :tv           => ["the weather forecast", "the cup final", movie]
   :car          => ["the tire warning", "the charging report", "the map update"]
   :freezer      => ["the open-door alarm", "the pea inventory", "the ice cream order"]
   :toaster      => ["the toast alert", "the crumb report", "the bagel firmware"]

@@ -39,7 +39,7 @@ test "whoever is said to be behind brick really is" (
   home = house.generate(number)
   aired = Broadcast(Deal(home, round), plans)
   for crash in aired.crashes() {
-    expect not culprits(aired, crash).is_empty()
+    expect not blame.culprits(aired, crash).is_empty()
     expect crash.starters.all(
       late => crash.interrupted.all(early => not home.floor.hears(late, early))
     )
