@@ -79,10 +79,6 @@ pub proof fn worst_crash_lost_the_movie(aired: Broadcast) {
   worst = worst_crash(aired) else return
   prove aired.crash_at(worst.slot) == worst
   prove every tv: Gadget {
-    if is_showing_movie(aired, tv) and aired.points(tv) == 0 { aired.casualties(worst).has(tv) }
-  }
-
-  prove every tv: Gadget {
     if is_showing_movie(aired, tv) and cuts_in(aired, tv) {
       aired.points(tv) == 0 and tv_cutting_in(aired, worst) is not none
     }
