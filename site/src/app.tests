@@ -1,8 +1,27 @@
-import test_tabs { css, wait }
+import test_tabs { css, open_tab, wait }
 import ./helpers { assign, open_breakfast, open_game, open_on_a_phone, solo, waits }
 import ./rules/game { Game, finished, game_at }
 
 with test_tabs
+
+test "README.md's first round goes as it says" {
+  tab = open_tab("/")
+  tab.click("New game")
+  tab.type(css("dialog input"), "7")
+  tab.click("Move in")
+  tab.click("Roll the dice")
+  expect tab.texts(css(".rolled")) == ["3", "7", "7", "9"]
+  for (die, gadget) in [(0, "Your laptop"), (3, "Your car"), (1, "Your toaster")] {
+    tab.click(css("#die-{die}"))
+    tab.click(gadget)
+  }
+
+  expect tab.is_visible("Expect 1.8 points, over 576 ways")
+  tab.click("Everyone talk!")
+  wait(11s)
+  expect tab.texts(css(".total")) == ["1", "0", "3"]
+  expect tab.has_text(css(".what-if"), "You could have scored 6,") and tab.is_enabled("Next round")
+}
 
 test "the rules open and close without disturbing a half-made plan" {
   tab = open_game(solo)

@@ -1,6 +1,6 @@
 // One person's turn: they roll their dice, put them on their gadgets, and may try the plan out.
 import icons { Icon }
-import ../rules/broadcast { Broadcast }
+import ../rules/broadcast
 import ../rules/deal { Deal, Round }
 import ../rules/draft { Draft }
 import ../rules/odds
